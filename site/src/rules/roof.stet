@@ -6,13 +6,15 @@
 // Both climbers start at foothold 0, and meet on the summit at this one.
 pub const last_foothold = 480
 
-// Lengths are in thousandths of a foot.
+// Lengths are in thousandths of a foot. The limit is far beyond any castle, and shows the prover
+// that the rule can't overflow.
 pub const foot = 1000
+pub type Length = Int where -1000 * foot <= it <= 1000 * foot
 
 pub type Progress = Int where 0 <= it <= last_foothold
 
 // A place on one side: how far in it is from where its climber starts, and how far above.
-pub data Spot { inward: Int, height: Int }
+pub data Spot { inward: Length, height: Length }
 
 pub type Side { pub readonly footholds: List<Spot> }
   claim @footholds.size == last_foothold + 1
@@ -49,7 +51,7 @@ pub fn Point.steps_to(self, other: Point) -> Int {
   max((other.across - @across).abs(), (other.up - @up).abs())
 }
 
-pub data Roof { west: Side, east: Side, slack: Int }
+pub data Roof { west: Side, east: Side, slack: Length }
 
 // Where the west climber and the east climber stand.
 pub fn Roof.positions(self, point: Point) -> (Spot, Spot) {

@@ -1,0 +1,20 @@
+// The check that a roof has a complete route. The search only proposes one, and the small proved
+// code here decides.
+import ./roof { Point, Roof, start, summit }
+import ./search
+
+// Whether a line begins at the start and takes only steps that the rope allows.
+pub fn is_legal(roof: Roof, line: [Point]) -> Bool {
+  line.first() == start and every i in 1..line.size { roof.allows_step(line[i - 1], line[i]) }
+}
+
+// Only a CheckedRoof can be climbed, and only `check` makes one.
+pub type CheckedRoof { pub readonly roof: Roof, pub readonly route: List<Point> }
+  claim @route.first() == start and @route.last() == summit
+  claim every i in 1..@route.size { @roof.allows_step(@route[i - 1], @route[i]) }
+
+pub fn check(take roof: Roof) -> CheckedRoof? {
+  route = try search.to_summit(roof, start)
+  if not is_legal(roof, route) or route.last() != summit { return none }
+  CheckedRoof { roof, route }
+}
