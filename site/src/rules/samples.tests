@@ -1,6 +1,7 @@
 // Roofs that are simple enough to work out by hand.
 import ./plan { Corner, Height, Plan, Slack, max_corners }
 import ./roof { Point, Progress, Roof }
+import ./route { CheckedRoof }
 
 // Both sides rise an eighth of a foot with each step, so the rope allows a lead of 40 steps.
 pub const plain = Plan([], [], 5)
@@ -13,6 +14,10 @@ pub const bump = Plan([(9, 40), (16, 16)], [], 5)
 pub const moat = Plan([(10, -8)], [], 5)
 
 pub fn built(plan: Plan) -> Roof { plan.build() else panic("the plan is malformed") }
+
+pub fn checked(plan: Plan) -> CheckedRoof {
+  route.check(built(plan)) else panic("there is no route")
+}
 
 pub fn at(across: Progress, up: Progress) -> Point { Point { across, up } }
 

@@ -1,0 +1,64 @@
+// The player's line on the chart. Whatever the page does to it, it stays a legal line.
+import ./roof { Point, Roof, directions, start, summit }
+import ./route { CheckedRoof }
+
+// The roof is shared, so the copies that Undo keeps are only as large as their lines.
+pub type Climb { pub readonly checked: Frozen<CheckedRoof>, pub readonly line: List<Point> }
+  claim @line.first() == start
+  claim every i in 1..@line.size { @checked.roof.allows_step(@line[i - 1], @line[i]) }
+
+pub fn Climb.new(take checked: CheckedRoof) -> Climb {
+  Climb { checked: Frozen.of(checked), line: [start] }
+}
+
+pub fn Climb.roof(self) -> read Roof { @checked.roof }
+pub fn Climb.tip(self) -> Point { @line[@line.size - 1] }
+pub fn Climb.is_over(self) -> Bool { @tip() == summit }
+
+// This is the only way that a line grows.
+pub fn Climb.step(edit self, to: Point) -> Bool {
+  claim result == (not old @is_over() and @checked.roof.allows_step(old @tip(), to))
+  claim if result { @line == old @line + [to] } else { @line == old @line }
+  claim identical(@checked, old @checked)
+
+  if @is_over() or not @roof().allows_step(@tip(), to) { return false }
+  @line.push(to)
+  true
+}
+
+// Draws a straight line toward the target, and stops where the rope first refuses.
+pub fn Climb.draw_toward(edit self, target: Point) {
+  from = @tip()
+  steps = from.steps_to(target)
+  for done in 1..=steps {
+    across = from.across + share(target.across - from.across, done, steps)
+    up = from.up + share(target.up - from.up, done, steps)
+    if not @step(Point { across, up }) { return }
+  }
+}
+
+// `part / whole` of the distance, to the nearest step.
+fn share(distance: Int, part: Int, whole: Int) -> Int {
+  (2 * distance * part + whole).floor_div(2 * whole)
+}
+
+// Follows the edge of the safe region for as long as that leads nearer to the target. Without
+// this, the pen would stick each time that a hand brushed the edge.
+pub fn Climb.slide_toward(edit self, target: Point) {
+  while @nearer_step(target) is some(next) {
+    if not @step(next) { return }
+  }
+}
+
+fn Climb.nearer_step(self, target: Point) -> Point? {
+  tip = @tip()
+  directions
+    .filter_map(((across, up)) => tip.shifted(across, up))
+    .filter(next => @roof().allows_step(tip, next))
+    .filter(next => distance_squared(next, target) < distance_squared(tip, target))
+    .min_by(next => distance_squared(next, target))
+}
+
+fn distance_squared(a: Point, b: Point) -> Int {
+  (a.across - b.across).pow(2) + (a.up - b.up).pow(2)
+}
