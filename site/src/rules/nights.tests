@@ -1,0 +1,27 @@
+import ./roof { Roof }
+import ./samples { at, built, moat, plain }
+
+expect offered.map(night => night.number) == [1, 2, 3, 4, 5, 6, 7, 8, 9, 10, 11, 12]
+expect offered.map(night => Int(night.light)) == [0, 0, 0, 0, 1, 1, 1, 1, 2, 2, 2, 2]
+expect has_route(plain) and not has_route(moat)
+
+// Whether the summit can be reached with neither climber ever going back.
+fn has_forward_route(roof: Roof) -> Bool {
+  var below = List.filled_by(481, across => across == 0)
+  for up in 0..=480 {
+    var row = List<Bool>()
+    for across in 0..=480 {
+      is_next = below[across] or (across > 0 and (below[across - 1] or row[across - 1]))
+      row.push(is_next and roof.is_safe(at(across, up)))
+    }
+
+    below = row
+  }
+
+  below[480]
+}
+
+test "every night forces a retreat" {
+  expect has_forward_route(built(plain))
+  expect offered.filter(night => has_forward_route(built(night.plan))).is_empty()
+}
