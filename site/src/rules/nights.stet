@@ -1,6 +1,5 @@
 // The twelve roofs of the story.
 import ./plan { Plan }
-import ./route
 
 // The light decides how much of the safe region the chart shows.
 pub table Light | title: Str   | effect: Str {
@@ -16,7 +15,7 @@ pub const offered: List<Night> = written.filter(night => has_route(night.plan))
 
 pub fn numbered(number: Int) -> Night? { offered.first_where(night => night.number == number) }
 
-fn has_route(plan: Plan) -> Bool { plan.build() is some(roof) and route.check(roof) is not none }
+fn has_route(plan: Plan) -> Bool { plan.checked() is not none }
 
 const written: List<Night> = [
   Night {

@@ -1,5 +1,6 @@
 // A plan is a roof as a person would describe it: a few corners on each side, in whole feet.
 import ./roof { Roof, Side, Spot, foot, last_foothold }
+import ./route { CheckedRoof }
 
 pub const side_width = 50
 pub const summit_height = 60
@@ -31,6 +32,9 @@ pub fn Plan.new(west: [(Inward, Height)], east: [(Inward, Height)], slack: Slack
 pub fn Plan.build(self) -> Roof? {
   Roof { west: try build_side(@west), east: try build_side(@east), slack: @slack * foot }
 }
+
+// Returns none if the plan is malformed, or its roof has no complete route.
+pub fn Plan.checked(self) -> CheckedRoof? { route.check(try @build()) }
 
 pub fn with_ends(corners: [Corner]) -> List<Corner> {
   var all: List<Corner> = [Corner { inward: 0, height: 0 }]

@@ -11,6 +11,8 @@ pub const last_foothold = 480
 pub const foot = 1000
 pub type Length = Int where -1000 * foot <= it <= 1000 * foot
 
+pub fn in_feet(length: Int) -> F64 { F64(length) / F64(foot) }
+
 pub type Progress = Int where 0 <= it <= last_foothold
 
 // A place on one side: how far in it is from where its climber starts, and how far above.

@@ -15,9 +15,7 @@ pub const moat = Plan([(10, -8)], [], 5)
 
 pub fn built(plan: Plan) -> Roof { plan.build() else panic("the plan is malformed") }
 
-pub fn checked(plan: Plan) -> CheckedRoof {
-  route.check(built(plan)) else panic("there is no route")
-}
+pub fn checked(plan: Plan) -> CheckedRoof { plan.checked() else panic("there is no route") }
 
 pub fn at(across: Progress, up: Progress) -> Point { Point { across, up } }
 

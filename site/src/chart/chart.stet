@@ -1,0 +1,108 @@
+// The square in which the player draws.
+import ../rules/attempt { Attempt }
+import ../rules/plan { Plan }
+import ../rules/roof { Point, Roof, in_feet, start, summit }
+import ../shapes { Vector }
+import ./layout { place, size }
+import ./region
+
+// The pointer that's drawing, and how far the pen was from it when it was picked up.
+data Grip { pointer: Int, offset: Vector }
+
+pub view Chart(plan: Plan, edit attempt: Attempt) {
+  var grip: Grip? = none
+  live line = layout.polyline(@attempt.climb.line)
+
+  fn press(event: PointerEvent) {
+    if event.button != 0 or (@grip is some(held) and held.pointer != event.id) { return }
+    @grip = Grip { pointer: event.id, offset: offset_of_pen(@attempt.climb.tip(), event) }
+    @attempt.begin_stroke()
+    follow(event)
+  }
+
+  fn follow(event: PointerEvent) {
+    if @grip is some(held) and held.pointer == event.id {
+      @attempt.pull_toward(layout.nearest_point(position(event) + held.offset))
+    }
+  }
+
+  fn release(event: PointerEvent) {
+    if @grip?.pointer == event.id { @grip = none }
+  }
+
+  <svg
+    class="chart"
+    class.drawable={not @attempt.is_over()}
+    viewBox={layout.view_box}
+    role="img"
+    aria-label="The chart"
+    on.pointerdown={press(event)}
+    on.pointermove={follow(event)}
+    on.pointerup={release(event)}
+    on.pointercancel={release(event)}
+  >
+    <Maze plan={plan}/>
+    <Axes plan={plan}/>
+    <Guides roof={@attempt.climb.roof()} point={@attempt.climb.tip()}/>
+    <polyline class="line-edge" points={@line}/>
+    <polyline class="line" points={@line}/>
+    <Pen point={@attempt.climb.tip()}/>
+  </svg>
+}
+
+fn position(event: PointerEvent) -> Vector {
+  layout.from_shares(event.x / event.width, event.y / event.height)
+}
+
+// A press on the pen picks it up without moving it. A press anywhere else draws a line to there.
+fn offset_of_pen(tip: Point, event: PointerEvent) -> Vector {
+  offset = place(tip) - position(event)
+  reach = if event.touch { 36.0 } else { 12.0 }
+  if offset.x.hypot(offset.y) <= reach { offset } else { Vector {} }
+}
+
+view Maze(plan: Plan) {
+  <defs>
+    <pattern id="hatching" width="8" height="8" patternUnits="userSpaceOnUse">
+      <rect class="unsafe" width="8" height="8"/>
+      <path class="hatching" d="M0 0L8 8M8 0L0 8"/>
+    </pattern>
+  </defs>
+  <rect width={size} height={size} fill="url(#hatching)"/>
+  <path class="safe" d={region.outline(plan)}/>
+}
+
+view Axes(plan: Plan) {
+  <path class="grid" d={region.grid(plan)}/>
+  <rect class="frame" width={size} height={size}/>
+  <polygon class="profile west" points={layout.profile(plan.west, layout.on_west_profile)}/>
+  <polygon class="profile east" points={layout.profile(plan.east, layout.on_east_profile)}/>
+  <text class="axis west" x={size / 2.0} y={size + 70.0}>"Pip’s progress →"</text>
+  <text class="axis east" transform="translate(-60 {size / 2.0}) rotate(-90)">
+    "Bruno’s progress →"
+  </text>
+  <circle class="origin" r="5" transform="translate({place(start).pair()})"/>
+  <g class="goal" transform="translate({place(summit).pair()})">
+    <circle r="17"/>
+    <path d="M-3 5C-14 -4 -8 -12 0 -12S14 -4 3 5ZM-3 7h6v5h-6Z"/>
+  </g>
+}
+
+// Ties a point to its place on each side's profile.
+view Guides(roof: Roof, point: Point) {
+  (west, east) = roof.positions(point)
+  on_west = layout.on_west_profile(point.across, in_feet(west.height))
+  on_east = layout.on_east_profile(point.up, in_feet(east.height))
+
+  <polyline class="guide west" points={shapes.points([place(point), on_west])}/>
+  <polyline class="guide east" points={shapes.points([place(point), on_east])}/>
+  <circle class="marker west" r="5" transform="translate({on_west.pair()})"/>
+  <circle class="marker east" r="5" transform="translate({on_east.pair()})"/>
+}
+
+view Pen(point: Point) {
+  <g class="pen" transform="translate({place(point).pair()})">
+    if point == start { <circle class="beckon" r="12"/> }
+    <circle class="knob" r="9"/>
+  </g>
+}

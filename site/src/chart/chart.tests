@@ -1,0 +1,62 @@
+// On the first night, Pip's slopes end at steps 170, 282 and 480, at heights of 40, 14 and 60 ft.
+// Bruno's end at steps 165 and 480, at 16 and 60 ft. The rope has 7 ft of slack.
+import test_tabs { css, open_tab }
+import ../player { attribute, pen, point, stroke }
+import ../reading { covers, polygons }
+
+with test_tabs
+
+test "a drag draws the line, and moving without a press doesn't" {
+  tab = open_tab("/")
+  stroke(tab, [(0, 0), (20, 20), (20, 90)])
+  point(tab, 40, 100)
+  expect attribute(tab, ".line", "points") == "0.0,480.0 20.0,460.0 20.0,390.0"
+  expect pen(tab) == (20, 90)
+}
+
+test "a click draws a straight line, as far as the rope allows" {
+  tab = open_tab("/")
+  stroke(tab, [(300, 0)])
+
+  // Pip gains 40/170 ft a step, so the 30th would be 7.1 ft up.
+  expect pen(tab) == (29, 0)
+}
+
+test "picking the pen up by its edge doesn't move it" {
+  tab = open_tab("/")
+  stroke(tab, [(6, 6)])
+  expect pen(tab) == (0, 0) and tab.is_disabled("Undo")
+  stroke(tab, [(6, 6), (26, 46)])
+  expect pen(tab) == (20, 40)
+}
+
+test "the chart shows this roof's safe region, and each side on its own axis" {
+  tab = open_tab("/")
+  bands = polygons(attribute(tab, ".safe", "d"))
+  expect bands.any(band => covers(band, Vector(170.0, 480.0 - 337.0)))
+  expect not bands.any(band => covers(band, Vector(337.0, 480.0 - 170.0)))
+  expect attribute(tab, ".profile.west", "points").contains("170.0,504.8 282.0,519.4")
+  expect attribute(tab, ".profile.east", "points").contains("-38.2,315.0")
+
+  // Pip is 9.4 ft up, and Bruno 11.6 ft.
+  stroke(tab, [(40, 120)])
+  expect player.position(tab, ".marker.west") == Vector(40.0, 521.9)
+  expect player.position(tab, ".marker.east") == Vector(-40.7, 360.0)
+}
+
+test "a second finger is ignored, and an interrupted touch keeps its line" {
+  tab = open_tab("/")
+  chart = css(".chart")
+  tab.finger_down(chart, 0.0, 480.0)
+  tab.finger_move(chart, 20.0, 420.0)
+  drawn = pen(tab)
+  expect drawn.1 > 55
+  tab.finger_down(chart, 200.0, 200.0, finger: 2)
+  tab.finger_move(chart, 220.0, 100.0, finger: 2)
+  tab.cancel_touch()
+  expect pen(tab) == drawn
+  stroke(tab, [(40, 120)])
+  expect pen(tab).1 > 115
+  tab.click("Undo")
+  expect pen(tab) == drawn
+}

@@ -1,0 +1,29 @@
+// The screen on which a roof is climbed.
+import icons { Icon }
+import ./chart/chart { Chart }
+import ./rules/attempt { Attempt }
+import ./rules/nights { Night }
+import ./rules/route { CheckedRoof }
+
+pub view Play(night: Night, checked: CheckedRoof) {
+  var attempt = Attempt(checked)
+
+  <main class="spread">
+    <hgroup class="heading">
+      <h2><small>"Night {night.number} "</small> {night.name}</h2>
+      <p>{night.story}</p>
+    </hgroup>
+    <div class="square"><Chart plan={night.plan} attempt={edit @attempt}/></div>
+    <div class="tools">
+      <button disabled={not @attempt.can_undo()} on.click={@attempt.undo()}>
+        <Icon name={icons.undo_2}/>"Undo"
+      </button>
+      <button disabled={not @attempt.can_redo()} on.click={@attempt.redo()}>
+        <Icon name={icons.redo_2}/>"Redo"
+      </button>
+      <button on.click={@attempt = Attempt(checked)}>
+        <Icon name={icons.rotate_ccw}/>"Start over"
+      </button>
+    </div>
+  </main>
+}

@@ -1,0 +1,34 @@
+// What a player does and sees, for the page tests.
+import test_tabs { BrowserTab, css }
+import ./reading
+import ./shapes { Vector }
+
+pub fn attribute(tab: BrowserTab, selector: Str, name: Str) -> Text {
+  tab.attribute(css(selector), name) else panic("the attribute is missing")
+}
+
+// Where an element is, if its transform begins with a translation.
+pub fn position(tab: BrowserTab, selector: Str) -> Vector {
+  transform = attribute(tab, selector, "transform").replace("translate(", "")
+  reading.vectors(transform.cut(')').0)[0]
+}
+
+// Where the pen is, as (across, up).
+pub fn pen(tab: BrowserTab) -> (Int, Int) {
+  drawn = position(tab, ".pen")
+  (drawn.x.to_int_clamped(-999, 999), 480 - drawn.y.to_int_clamped(-999, 999))
+}
+
+pub fn point(tab: BrowserTab, across: Int, up: Int) {
+  tab.point_at(css(".chart"), F64(across), F64(480 - up))
+}
+
+// Presses at the first point, drags through the rest and lets go.
+pub fn stroke(tab: BrowserTab, points: [(Int, Int)]) {
+  for i, (across, up) in points {
+    point(tab, across, up)
+    if i == 0 { tab.pointer_down() }
+  }
+
+  tab.pointer_up()
+}

@@ -1,0 +1,63 @@
+// One try at a roof. This turns a hand's movements into steps, and keeps them for Undo.
+import extra/undo
+import ./climb { Climb }
+import ./roof { Point, summit }
+import ./route { CheckedRoof }
+
+// The pen slides along an edge only while the pointer is this near, in steps. A pointer that's
+// further off could drag it through half the maze.
+const sliding_reach = 40
+
+// A line that comes this near the summit is finished for the player.
+const summit_reach = 12
+
+pub type Attempt {
+  pub readonly climb: Climb,
+  history: undo.History<Climb> = undo.History<Climb>.new(max_steps: 200),
+  is_new_stroke: Bool = true,
+}
+
+pub fn Attempt.new(take checked: CheckedRoof) -> Attempt { Attempt { climb: Climb(checked) } }
+
+pub fn Attempt.is_over(self) -> Bool { @climb.is_over() }
+
+// Undo takes back all that's drawn from here until the next stroke begins.
+pub fn Attempt.begin_stroke(edit self) { @is_new_stroke = true }
+
+pub fn Attempt.pull_toward(edit self, target: Point) {
+  @draw(climb => {
+    climb.draw_toward(target)
+    if climb.tip().steps_to(target) <= sliding_reach { climb.slide_toward(target) }
+  })
+}
+
+// A stroke is recorded at its first step, so one that's interrupted needs no tidying up.
+fn Attempt.draw(edit self, extend: fn(edit Climb)) {
+  before: Climb? = if @is_new_stroke { copy @climb } else { none }
+  extend(edit @climb)
+  finish_if_near(edit @climb)
+  if before is some(earlier) and earlier.line.size < @climb.line.size {
+    @history.record(earlier)
+    @is_new_stroke = false
+  }
+}
+
+fn finish_if_near(edit climb: Climb) {
+  if climb.tip().steps_to(summit) > summit_reach { return }
+  var finished = copy climb
+  finished.slide_toward(summit)
+  if finished.is_over() { climb = finished }
+}
+
+pub fn Attempt.can_undo(self) -> Bool { @history.can_undo() and not @is_over() }
+pub fn Attempt.can_redo(self) -> Bool { @history.can_redo() }
+
+pub fn Attempt.undo(edit self) {
+  if @can_undo() { @history.undo(edit @climb) }
+  @begin_stroke()
+}
+
+pub fn Attempt.redo(edit self) {
+  @history.redo(edit @climb)
+  @begin_stroke()
+}

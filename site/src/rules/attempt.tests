@@ -1,0 +1,31 @@
+import ./samples { at, checked, plain }
+
+test "the pen slides for a near pointer, and stops dead for a far one" {
+  var near = Attempt(checked(plain)), far = Attempt(checked(plain))
+  near.pull_toward(at(80, 0))
+  far.pull_toward(at(81, 0))
+  expect near.climb.tip() == at(60, 20) and far.climb.tip() == at(40, 0)
+}
+
+test "Undo takes back a whole stroke, and skips one that drew nothing" {
+  var attempt = Attempt(checked(plain))
+  attempt.pull_toward(at(10, 10))
+  attempt.begin_stroke()
+  attempt.pull_toward(at(20, 20))
+  attempt.pull_toward(at(30, 30))
+  attempt.begin_stroke()
+  attempt.pull_toward(at(30, 30))
+  attempt.undo()
+  expect attempt.climb.tip() == at(10, 10)
+  attempt.redo()
+  expect attempt.climb.tip() == at(30, 30)
+}
+
+test "a line that comes near the summit is finished, and can't be undone" {
+  var attempt = Attempt(checked(plain))
+  attempt.pull_toward(at(467, 470))
+  expect not attempt.is_over()
+  attempt.pull_toward(at(468, 470))
+  attempt.undo()
+  expect attempt.is_over()
+}
