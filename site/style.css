@@ -54,6 +54,7 @@
 .heading p { margin: 0; font-style: italic; color: var(--faint) }
 
 .picture { grid-area: picture; position: relative }
+.scene { display: block; width: 100%; border-radius: 14px; user-select: none; -webkit-user-select: none }
 .square { grid-area: square }
 .tools { grid-area: tools; display: flex; flex-wrap: wrap; gap: 0.5rem; justify-content: center; align-content: start }
 

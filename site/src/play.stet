@@ -4,6 +4,7 @@ import ./chart/chart { Chart }
 import ./rules/attempt { Attempt }
 import ./rules/nights { Night }
 import ./rules/route { CheckedRoof }
+import ./scene/scene { Scene }
 
 pub view Play(night: Night, checked: CheckedRoof) {
   var attempt = Attempt(checked)
@@ -13,6 +14,7 @@ pub view Play(night: Night, checked: CheckedRoof) {
       <h2><small>"Night {night.number} "</small> {night.name}</h2>
       <p>{night.story}</p>
     </hgroup>
+    <div class="picture"><Scene plan={night.plan}/></div>
     <div class="square"><Chart plan={night.plan} attempt={edit @attempt}/></div>
     <div class="tools">
       <button disabled={not @attempt.can_undo()} on.click={@attempt.undo()}>
