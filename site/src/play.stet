@@ -1,6 +1,8 @@
 // The screen on which a roof is climbed.
 import icons { Icon }
 import ./chart/chart { Chart }
+import ./frames { Frames }
+import ./gauge { Gauge }
 import ./rules/attempt { Attempt }
 import ./rules/nights { Night }
 import ./rules/route { CheckedRoof }
@@ -8,13 +10,25 @@ import ./scene/scene { Scene }
 
 pub view Play(night: Night, checked: CheckedRoof) {
   var attempt = Attempt(checked)
+  live pose = @attempt.pose()
+
+  task act_out {
+    run while @attempt.is_acting()
+
+    var frames = await Frames.start()
+    loop {
+      seconds = await frames.next()
+      @attempt.act(seconds)
+    }
+  }
 
   <main class="spread">
     <hgroup class="heading">
       <h2><small>"Night {night.number} "</small> {night.name}</h2>
       <p>{night.story}</p>
     </hgroup>
-    <div class="picture"><Scene plan={night.plan}/></div>
+    <div class="figures"><Gauge roof={checked.roof} point={@pose.point}/></div>
+    <div class="picture"><Scene plan={night.plan} roof={checked.roof} pose={@pose}/></div>
     <div class="square"><Chart plan={night.plan} attempt={edit @attempt}/></div>
     <div class="tools">
       <button disabled={not @attempt.can_undo()} on.click={@attempt.undo()}>

@@ -43,7 +43,7 @@ pub view Chart(plan: Plan, edit attempt: Attempt) {
   >
     <Maze plan={plan}/>
     <Axes plan={plan}/>
-    <Guides roof={@attempt.climb.roof()} point={@attempt.climb.tip()}/>
+    <Guides roof={@attempt.climb.roof()} point={@attempt.pose().point}/>
     <polyline class="line-edge" points={@line}/>
     <polyline class="line" points={@line}/>
     <Pen point={@attempt.climb.tip()}/>

@@ -1,6 +1,6 @@
 // On the first night, Pip's slopes end at steps 170, 282 and 480, at heights of 40, 14 and 60 ft.
 // Bruno's end at steps 165 and 480, at 16 and 60 ft. The rope has 7 ft of slack.
-import test_tabs { css, open_tab }
+import test_tabs { css, open_tab, wait }
 import ../player { attribute, pen, point, stroke }
 import ../reading { covers, polygons }
 
@@ -40,6 +40,7 @@ test "the chart shows this roof's safe region, and each side on its own axis" {
 
   // Pip is 9.4 ft up, and Bruno 11.6 ft.
   stroke(tab, [(40, 120)])
+  wait(1s)
   expect player.position(tab, ".marker.west") == Vector(40.0, 521.9)
   expect player.position(tab, ".marker.east") == Vector(-40.7, 360.0)
 }

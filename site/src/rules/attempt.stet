@@ -1,6 +1,7 @@
 // One try at a roof. This turns a hand's movements into steps, and keeps them for Undo.
 import extra/undo
 import ./climb { Climb }
+import ./playback { Playback, Pose }
 import ./roof { Point, summit }
 import ./route { CheckedRoof }
 
@@ -15,6 +16,7 @@ pub type Attempt {
   pub readonly climb: Climb,
   history: undo.History<Climb> = undo.History<Climb>.new(max_steps: 200),
   is_new_stroke: Bool = true,
+  playback: Playback = Playback(),
 }
 
 pub fn Attempt.new(take checked: CheckedRoof) -> Attempt { Attempt { climb: Climb(checked) } }
@@ -54,6 +56,7 @@ pub fn Attempt.can_redo(self) -> Bool { @history.can_redo() }
 
 pub fn Attempt.undo(edit self) {
   if @can_undo() { @history.undo(edit @climb) }
+  @playback.keep_within(@climb.line)
   @begin_stroke()
 }
 
@@ -61,3 +64,8 @@ pub fn Attempt.redo(edit self) {
   @history.redo(edit @climb)
   @begin_stroke()
 }
+
+pub fn Attempt.pose(self) -> Pose { Pose(@playback.acted(@climb.line)) }
+pub fn Attempt.is_acting(self) -> Bool { @playback.is_behind(@climb.line) }
+pub fn Attempt.act(edit self, seconds: F64) { @playback.advance(@climb.line, seconds) }
+pub fn Attempt.replay(edit self) { @playback = Playback.replay() }

@@ -78,6 +78,14 @@ pub fn Roof.allows_step(self, from: Point, to: Point) -> Bool {
   from.steps_to(to) == 1 and @is_safe(from) and @is_safe(to)
 }
 
+// The gap as a share of the slack, which is from -1 to 1 at a safe point. This and `is_taut` are
+// only for show.
+pub fn Roof.strain(self, point: Point) -> F64 { F64(@gap(point)) / F64(@slack) }
+
+pub fn Roof.is_taut(self, point: Point) -> Bool {
+  directions.any(((across, up)) => point.shifted(across, up) is some(next) and not @is_safe(next))
+}
+
 // Whether the rope holds when the climbers are `part / whole` of the way through a step. The
 // heights are multiplied by `whole`, so that nothing is rounded.
 spec fn holds_partway(roof: Roof, from: Point, to: Point, part: Int, whole: Int) -> Bool {

@@ -1,6 +1,6 @@
 // Where things are in the picture of the castle. A foot is ten units, the summit is above x = 0,
 // and the climbers start at y = 0.
-import ../rules/plan { Corner, Plan, side_width, with_ends }
+import ../rules/plan { Corner, Plan, side_width, summit_height, with_ends }
 import ../rules/roof { Spot, in_feet }
 import ../shapes { Vector }
 
@@ -10,6 +10,7 @@ pub const top = -830.0
 pub const width = 1240.0
 pub const height = 1088.0
 pub const view_box: Text = "{left} {top} {width} {height}"
+pub const mooring = Vector(0.0, -F64(summit_height) * scale)
 
 // `outward` is the sign of x on that side.
 pub table Wing | climber: Str | outward: F64 {

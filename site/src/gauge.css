@@ -1,0 +1,13 @@
+.gauge { flex: 1; min-width: 0 }
+.gauge p { margin: 0.2rem 0 0; font-size: 0.92rem; text-align: center; font-variant-numeric: tabular-nums; white-space: nowrap }
+
+.tube {
+  position: relative;
+  height: 1.1rem;
+  border: 1px solid var(--edge);
+  border-radius: 1rem;
+  background: linear-gradient(90deg, var(--pip), var(--panel) 35% 65%, var(--bruno));
+}
+
+.bubble { position: absolute; inset-block: 2px; width: 11%; translate: -50%; border-radius: 1rem; background: var(--paper) }
+.taut .bubble { background: var(--alarm); outline: 2px solid var(--paper) }

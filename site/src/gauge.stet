@@ -1,0 +1,19 @@
+// A spirit level, whose bubble drifts toward whoever is higher.
+import ./rules/roof { Point, Roof, foot, in_feet }
+
+pub view Gauge(roof: Roof, point: Point) {
+  <div class="gauge" class.taut={roof.is_taut(point)}>
+    <div class="tube">
+      <span class="bubble" style.left="{(50.0 - 44.0 * roof.strain(point)).round()}%"></span>
+    </div>
+    <p>
+      {describe(roof.gap(point))} <span class="muted">" · {roof.slack / foot} ft of slack"</span>
+    </p>
+  </div>
+}
+
+fn describe(gap: Int) -> Text {
+  feet = in_feet(gap.abs()).to_fixed(1)
+  if feet == "0.0" { return "Dead level" }
+  if gap > 0 { "Pip is {feet} ft higher" } else { "Bruno is {feet} ft higher" }
+}

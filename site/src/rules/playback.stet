@@ -1,0 +1,45 @@
+// How far the climbers have got in acting out a line. They're always on one of its points.
+import ./roof { Point }
+
+const replay_steps_a_second = 190.0
+const chase_steps_a_second = 360.0
+
+// However far ahead the pen is, the climbers aim to reach it in this long.
+const chase_seconds = 0.15
+
+pub type Playback { steps_done: F64 = 0.0, is_replay: Bool = false }
+
+pub fn Playback.new() -> Playback { Playback {} }
+pub fn Playback.replay() -> Playback { Playback { is_replay: true } }
+
+// The part of the line that they've climbed, which ends where they stand.
+pub fn Playback.acted(self, line: [Point]) -> [Point] {
+  line[..=@steps_done.to_int_clamped(0, line.size - 1)]
+}
+
+pub fn Playback.is_behind(self, line: [Point]) -> Bool { @acted(line).size < line.size }
+
+pub fn Playback.advance(edit self, line: [Point], seconds: F64) {
+  remaining = F64(line.size - 1) - @steps_done
+  chase = max(chase_steps_a_second, remaining / chase_seconds)
+  @steps_done += seconds * if @is_replay { replay_steps_a_second } else { chase }
+  @keep_within(line)
+}
+
+pub fn Playback.keep_within(edit self, line: [Point]) {
+  @steps_done = min(@steps_done, F64(line.size - 1))
+}
+
+// Where the climbers stand at the end of a line, and which way each last moved.
+pub data Pose { point: Point, is_west_retreating: Bool, is_east_retreating: Bool }
+
+pub fn Pose.new(line: [Point]) -> Pose {
+  point = line[line.size - 1]
+  west_before = line.last_where(earlier => earlier.across != point.across) else point
+  east_before = line.last_where(earlier => earlier.up != point.up) else point
+  Pose {
+    point,
+    is_west_retreating: west_before.across > point.across,
+    is_east_retreating: east_before.up > point.up,
+  }
+}

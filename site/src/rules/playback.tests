@@ -1,0 +1,15 @@
+import ./samples { at }
+
+test "the climbers chase the pen, and stop when they reach it" {
+  line = List.filled_by(40, i => at(i, i))
+  var playback = Playback()
+  playback.advance(line, 0.05)
+  expect playback.acted(line).last() == at(18, 18) and playback.is_behind(line)
+  playback.advance(line, 9.0)
+  expect playback.acted(line) == line and not playback.is_behind(line)
+}
+
+test "a climber who waits keeps facing the way that they last went" {
+  pose = Pose([at(0, 0), at(1, 1), at(2, 0), at(3, 0)])
+  expect pose == Pose { point: at(3, 0), is_west_retreating: false, is_east_retreating: true }
+}
