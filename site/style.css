@@ -53,10 +53,11 @@
 .heading small { margin-right: 0.3em; font-size: 0.8rem; letter-spacing: 0.12em; text-transform: uppercase; color: var(--gold) }
 .heading p { margin: 0; font-style: italic; color: var(--faint) }
 
-.figures { grid-area: figures; display: flex; gap: 1rem; align-items: center; padding-inline: 13% 3.5% }
+.figures { grid-area: figures; display: flex; gap: 1rem; align-items: center; padding-inline: 3.5% }
 .picture { grid-area: picture; position: relative }
 .scene { display: block; width: 100%; border-radius: 14px; user-select: none; -webkit-user-select: none }
 .square { grid-area: square }
+.caption { grid-area: caption; min-height: 2.7em; margin: 0; line-height: 1.35; text-align: center; text-wrap: balance }
 .tools { grid-area: tools; display: flex; flex-wrap: wrap; gap: 0.5rem; justify-content: center; align-content: start }
 
 @media (max-width: 760px) and (orientation: portrait) {

@@ -1,5 +1,5 @@
 .gauge { flex: 1; min-width: 0 }
-.gauge p { margin: 0.2rem 0 0; font-size: 0.92rem; text-align: center; font-variant-numeric: tabular-nums; white-space: nowrap }
+p { margin: 0.2rem 0 0; font-size: 0.92rem; text-align: center; font-variant-numeric: tabular-nums; white-space: nowrap }
 
 .tube {
   position: relative;
@@ -11,3 +11,6 @@
 
 .bubble { position: absolute; inset-block: 2px; width: 11%; translate: -50%; border-radius: 1rem; background: var(--paper) }
 .taut .bubble { background: var(--alarm); outline: 2px solid var(--paper) }
+
+.crosses { display: flex; justify-content: center; gap: 0.5rem; line-height: 1.1rem; font-weight: 700; color: #6468a8 }
+.spent { color: var(--alarm) }

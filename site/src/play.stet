@@ -2,7 +2,8 @@
 import icons { Icon }
 import ./chart/chart { Chart }
 import ./frames { Frames }
-import ./gauge { Gauge }
+import ./gauge { Gauge, Tugs }
+import ./narration
 import ./rules/attempt { Attempt }
 import ./rules/nights { Night }
 import ./rules/route { CheckedRoof }
@@ -27,9 +28,14 @@ pub view Play(night: Night, checked: CheckedRoof) {
       <h2><small>"Night {night.number} "</small> {night.name}</h2>
       <p>{night.story}</p>
     </hgroup>
-    <div class="figures"><Gauge roof={checked.roof} point={@pose.point}/></div>
-    <div class="picture"><Scene plan={night.plan} roof={checked.roof} pose={@pose}/></div>
+    <div class="figures">
+      <Gauge roof={checked.roof} point={@pose.point}/><Tugs count={@attempt.tugs.size}/>
+    </div>
+    <div class="picture">
+      <Scene plan={night.plan} roof={checked.roof} pose={@pose} tugs={@attempt.tugs.size}/>
+    </div>
     <div class="square"><Chart plan={night.plan} attempt={edit @attempt}/></div>
+    <p class="caption" role="status">{narration.describe(@attempt)}</p>
     <div class="tools">
       <button disabled={not @attempt.can_undo()} on.click={@attempt.undo()}>
         <Icon name={icons.undo_2}/>"Undo"

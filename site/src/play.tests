@@ -1,5 +1,6 @@
-import test_tabs { css, open_tab }
+import test_tabs { css, open_tab, wait }
 import ./player { pen, stroke }
+import ./shapes
 
 with test_tabs
 
@@ -13,4 +14,35 @@ test "Undo, Redo and Start over" {
   expect pen(tab) == (40, 120) and tab.is_disabled("Redo")
   tab.click("Start over")
   expect pen(tab) == (0, 0) and tab.is_disabled("Undo")
+}
+
+test "three tugs wake the guard, and Undo doesn't put him back to sleep" {
+  tab = open_tab("/")
+  expect tab.texts(css(".tugs p")) == ["Guard wakes in 3 tugs"]
+  stroke(tab, [(300, 0)])
+  expect player.position(tab, ".tug") == shapes.Vector(29.0, 480.0)
+  stroke(tab, [(29, 60), (300, 60)])
+  expect tab.texts(css(".tugs p")) == ["Guard wakes in 1 tug"] and tab.count(css(".spent")) == 2
+  expect tab.texts(css(".guard")) == ["Whassat…?"]
+  stroke(tab, [(50, 120), (300, 120)])
+  tab.click("Undo")
+  expect tab.texts(css(".tugs p")) == ["The guard is awake"] and tab.count(css(".tug")) == 3
+  expect tab.texts(css(".guard")) == ["Oi! Who’s up there?"]
+  tab.click("Start over")
+  expect tab.texts(css(".guard")) == ["z z Z"]
+}
+
+test "the caption says who is too high, and who is going back" {
+  tab = open_tab("/")
+  for (target, words) in [
+    ((300, 0), "Bring Pip lower or Bruno higher"),
+    ((29, 300), "Bring Bruno lower or Pip higher"),
+    ((35, 90), "Bruno goes back"),
+    ((20, 110), "Pip goes back"),
+    ((10, 60), "both going back"),
+  ] {
+    stroke(tab, [target])
+    wait(1s)
+    expect tab.has_text(css(".caption"), words)
+  }
 }

@@ -22,6 +22,7 @@ polyline { fill: none; stroke-linecap: round; stroke-linejoin: round }
 
 .line-edge { stroke: #5b2d12; stroke-width: 6 }
 .line { stroke: #f0a63c; stroke-width: 3 }
+.tug { stroke: var(--alarm); stroke-width: 3.5; stroke-linecap: round }
 .knob { fill: var(--gold); stroke: #5b2d12; stroke-width: 2.5 }
 .beckon { fill: none; stroke: #f0a63c; stroke-width: 2; animation: beckon 1.6s ease-out infinite }
 

@@ -46,6 +46,9 @@ pub view Chart(plan: Plan, edit attempt: Attempt) {
     <Guides roof={@attempt.climb.roof()} point={@attempt.pose().point}/>
     <polyline class="line-edge" points={@line}/>
     <polyline class="line" points={@line}/>
+    for i, tug in @attempt.tugs key i {
+      <path class="tug" d="M-6 -6L6 6M6 -6L-6 6" transform="translate({place(tug).pair()})"/>
+    }
     <Pen point={@attempt.climb.tip()}/>
   </svg>
 }

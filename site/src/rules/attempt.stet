@@ -12,8 +12,17 @@ const sliding_reach = 40
 // A line that comes this near the summit is finished for the player.
 const summit_reach = 12
 
+// Brushing an edge is free, but a pointer that's more than this far past it tugs the rope.
+const tug_reach = 14
+
+// Tugs this near the last one are the same tug, so that one mistake isn't counted many times.
+const tug_spacing = 36
+
+pub const tugs_to_wake = 3
+
 pub type Attempt {
   pub readonly climb: Climb,
+  pub readonly tugs: List<Point> = [],
   history: undo.History<Climb> = undo.History<Climb>.new(max_steps: 200),
   is_new_stroke: Bool = true,
   playback: Playback = Playback(),
@@ -31,7 +40,17 @@ pub fn Attempt.pull_toward(edit self, target: Point) {
     climb.draw_toward(target)
     if climb.tip().steps_to(target) <= sliding_reach { climb.slide_toward(target) }
   })
+
+  if @climb.tip().steps_to(target) > tug_reach { @tug() }
 }
+
+fn Attempt.tug(edit self) {
+  tip = @climb.tip()
+  if @is_over() or (@tugs.last() is some(last) and last.steps_to(tip) <= tug_spacing) { return }
+  @tugs.push(tip)
+}
+
+pub fn Attempt.is_guard_awake(self) -> Bool { @tugs.size >= tugs_to_wake }
 
 // A stroke is recorded at its first step, so one that's interrupted needs no tidying up.
 fn Attempt.draw(edit self, extend: fn(edit Climb)) {

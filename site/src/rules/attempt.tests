@@ -29,3 +29,11 @@ test "a line that comes near the summit is finished, and can't be undone" {
   attempt.undo()
   expect attempt.is_over()
 }
+
+test "brushing the edge isn't a tug, and leaning on one place is only one" {
+  var attempt = Attempt(checked(plain))
+  attempt.pull_toward(at(68, 0))
+  expect attempt.climb.tip() == at(54, 14) and attempt.tugs.is_empty()
+  for _ in 0..5 { attempt.pull_toward(at(300, 14)) }
+  expect attempt.tugs == [at(54, 14)]
+}

@@ -30,13 +30,17 @@ pub fn Playback.keep_within(edit self, line: [Point]) {
   @steps_done = min(@steps_done, F64(line.size - 1))
 }
 
+// A hand wobbles by this many steps, which shouldn't turn a climber round.
+const tremor = 3
+
 // Where the climbers stand at the end of a line, and which way each last moved.
 pub data Pose { point: Point, is_west_retreating: Bool, is_east_retreating: Bool }
 
 pub fn Pose.new(line: [Point]) -> Pose {
   point = line[line.size - 1]
-  west_before = line.last_where(earlier => earlier.across != point.across) else point
-  east_before = line.last_where(earlier => earlier.up != point.up) else point
+  west_before =
+    line.last_where(earlier => (earlier.across - point.across).abs() > tremor) else point
+  east_before = line.last_where(earlier => (earlier.up - point.up).abs() > tremor) else point
   Pose {
     point,
     is_west_retreating: west_before.across > point.across,

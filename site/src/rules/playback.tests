@@ -9,7 +9,7 @@ test "the climbers chase the pen, and stop when they reach it" {
   expect playback.acted(line) == line and not playback.is_behind(line)
 }
 
-test "a climber who waits keeps facing the way that they last went" {
-  pose = Pose([at(0, 0), at(1, 1), at(2, 0), at(3, 0)])
-  expect pose == Pose { point: at(3, 0), is_west_retreating: false, is_east_retreating: true }
+test "a climber who waits or wobbles keeps facing the way that they last went" {
+  pose = Pose([at(0, 0), at(10, 10), at(20, 0), at(30, 0), at(28, 2)])
+  expect pose == Pose { point: at(28, 2), is_west_retreating: false, is_east_retreating: true }
 }

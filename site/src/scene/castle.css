@@ -15,7 +15,7 @@
 .ledge { fill: #aaa6cf }
 .ridge { fill: none; stroke: #e4dcf5; stroke-width: 5; stroke-linejoin: round }
 
-.window { fill: #191938; stroke: #2b2950; stroke-width: 3 }
+.window { fill: var(--unlit-window, #191938); stroke: #2b2950; stroke-width: 3 }
 .window.lit { fill: #f5c969 }
 .bars { fill: none; stroke: #aaa6cf; stroke-width: 4 }
 .gate { fill: #54362f; stroke: #281a26; stroke-width: 4 }

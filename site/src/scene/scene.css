@@ -6,3 +6,6 @@
 .climber text { font: italic 700 30px var(--font-heading); text-anchor: middle; paint-order: stroke; stroke: #1b1b45; stroke-width: 7; stroke-linejoin: round }
 .west text { fill: var(--pip) }
 .east text { fill: var(--bruno) }
+
+/* Once the guard is awake, a light comes on in every window. */
+.roused { --unlit-window: #ffb347 }

@@ -1,21 +1,30 @@
 // The picture in which the climbers act out the line.
 import math { pi }
+import ../rules/attempt { tugs_to_wake }
 import ../rules/plan { Plan }
 import ../rules/playback { Pose }
 import ../rules/roof { Point, Progress, Roof, Side, in_feet, last_foothold, summit }
 import ../shapes { Vector }
 import ./castle { Castle, Sky }
 import ./figures { Balloon, Prisoner }
+import ./guard { Guard }
 import ./skyline { Wing }
 
 const waist = Vector(0.0, -38.0)
 
-pub view Scene(plan: Plan, roof: Roof, pose: Pose) {
+pub view Scene(plan: Plan, roof: Roof, pose: Pose, tugs: Int) {
   point = pose.point
 
-  <svg class="scene" viewBox={skyline.view_box} role="img" aria-label="The castle">
+  <svg
+    class="scene"
+    class.roused={tugs >= tugs_to_wake}
+    viewBox={skyline.view_box}
+    role="img"
+    aria-label="The castle"
+  >
     <Sky/>
     <Castle plan={plan}/>
+    <Guard tugs={tugs}/>
     <g transform="translate({skyline.mooring.pair()})"><Balloon is_boarded={point == summit}/></g>
     if point != summit {
       is_taut = roof.is_taut(point)
