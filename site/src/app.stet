@@ -6,12 +6,7 @@ import ./rules/route
 const config = site.Config { base: "./" }
 
 view Page() {
-  <div class="book dark">
-    <header class="masthead">
-      <h1>"Two Over the Wall"</h1>
-    </header>
-    <Offer night={nights.offered[0]}/>
-  </div>
+  <Offer night={nights.offered[0]}/>
 }
 
 view Offer(night: Night) {

@@ -1,5 +1,8 @@
 // The screen on which a roof is climbed.
 import icons { Icon }
+import widgets/shortcuts
+import ./arrows { Arrows, is_arrow }
+import ./book { Book }
 import ./chart/chart { Chart }
 import ./frames { Frames }
 import ./gauge { Gauge, Tugs }
@@ -9,43 +12,82 @@ import ./rules/nights { Night }
 import ./rules/route { CheckedRoof }
 import ./scene/scene { Scene }
 
+type Command = undo | redo | start_over
+
+const commands = [
+  shortcuts.Command { id: Command.undo, label: "Undo", keys: "mod+z" },
+  shortcuts.Command { id: Command.redo, label: "Redo", keys: "mod+shift+z" },
+]
+
 pub view Play(night: Night, checked: CheckedRoof) {
   var attempt = Attempt(checked)
+  var arrows = Arrows()
+  var listener = shortcuts.Listener()
   live pose = @attempt.pose()
+  live tugs = @attempt.tugs.size
 
   task act_out {
-    run while @attempt.is_acting()
+    run while @attempt.is_acting() or @arrows.is_any_held()
 
     var frames = await Frames.start()
     loop {
       seconds = await frames.next()
+      for _ in 0..@arrows.steps_due(seconds) { @attempt.nudge(@arrows.heading()) }
       @attempt.act(seconds)
     }
   }
 
-  <main class="spread">
+  // A key that's let go in another window is never reported.
+  task release_keys {
+    loop {
+      await Window.wait_for(["blur"])
+      @arrows = Arrows()
+    }
+  }
+
+  fn press(event: KeyEvent) {
+    if @listener.press(event, commands) is some(command) { run(command) }
+    if not is_arrow(event) { return }
+    event.prevent_default()
+    if event.repeat { return }
+    if not @arrows.is_any_held() { @attempt.begin_stroke() }
+    @arrows.press(event.key)
+
+    // A tap that's over before the next frame still takes a step.
+    @attempt.nudge(@arrows.heading())
+  }
+
+  fn run(command: Command) {
+    match command {
+      :undo => @attempt.undo()
+      :redo => @attempt.redo()
+      :start_over => @attempt = Attempt(checked)
+    }
+  }
+
+  <Book on.keydown={press(event)} on.keyup={@arrows.release(event.key)}>
     <hgroup class="heading">
       <h2><small>"Night {night.number} "</small> {night.name}</h2>
       <p>{night.story}</p>
     </hgroup>
-    <div class="figures">
-      <Gauge roof={checked.roof} point={@pose.point}/><Tugs count={@attempt.tugs.size}/>
-    </div>
+    <div class="figures"><Gauge roof={checked.roof} point={@pose.point}/><Tugs count={@tugs}/></div>
     <div class="picture">
-      <Scene plan={night.plan} roof={checked.roof} pose={@pose} tugs={@attempt.tugs.size}/>
+      <Scene plan={night.plan} roof={checked.roof} pose={@pose} tugs={@tugs}/>
     </div>
     <div class="square"><Chart plan={night.plan} attempt={edit @attempt}/></div>
     <p class="caption" role="status">{narration.describe(@attempt)}</p>
-    <div class="tools">
-      <button disabled={not @attempt.can_undo()} on.click={@attempt.undo()}>
-        <Icon name={icons.undo_2}/>"Undo"
-      </button>
-      <button disabled={not @attempt.can_redo()} on.click={@attempt.redo()}>
-        <Icon name={icons.redo_2}/>"Redo"
-      </button>
-      <button on.click={@attempt = Attempt(checked)}>
-        <Icon name={icons.rotate_ccw}/>"Start over"
-      </button>
-    </div>
-  </main>
+    <Tools attempt={@attempt} on.run={run(value)}/>
+  </Book>
+}
+
+view Tools(attempt: Attempt, on.run: Command) {
+  <div class="tools">
+    <button disabled={not attempt.can_undo()} on.click={on.run(:undo)}>
+      <Icon name={icons.undo_2}/>"Undo"
+    </button>
+    <button disabled={not attempt.can_redo()} on.click={on.run(:redo)}>
+      <Icon name={icons.redo_2}/>"Redo"
+    </button>
+    <button on.click={on.run(:start_over)}><Icon name={icons.rotate_ccw}/>"Start over"</button>
+  </div>
 }

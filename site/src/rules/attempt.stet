@@ -2,7 +2,7 @@
 import extra/undo
 import ./climb { Climb }
 import ./playback { Playback, Pose }
-import ./roof { Point, summit }
+import ./roof { Point, last_foothold, summit }
 import ./route { CheckedRoof }
 
 // The pen slides along an edge only while the pointer is this near, in steps. A pointer that's
@@ -15,6 +15,9 @@ const summit_reach = 12
 // Brushing an edge is free, but a pointer that's more than this far past it tugs the rope.
 const tug_reach = 14
 
+// A held key tugs the rope once this many of its steps in a row have been refused.
+const nudges_to_tug = 45
+
 // Tugs this near the last one are the same tug, so that one mistake isn't counted many times.
 const tug_spacing = 36
 
@@ -25,6 +28,7 @@ pub type Attempt {
   pub readonly tugs: List<Point> = [],
   history: undo.History<Climb> = undo.History<Climb>.new(max_steps: 200),
   is_new_stroke: Bool = true,
+  refused_nudges: Int = 0,
   playback: Playback = Playback(),
 }
 
@@ -42,6 +46,20 @@ pub fn Attempt.pull_toward(edit self, target: Point) {
   })
 
   if @climb.tip().steps_to(target) > tug_reach { @tug() }
+}
+
+// Takes one step for the arrow keys. If only one of the climbers can go, the other waits.
+pub fn Attempt.nudge(edit self, heading: (Int, Int)) {
+  from = @climb.tip()
+  target = Point {
+    across: (from.across + heading.0).clamp(0, last_foothold),
+    up: (from.up + heading.1).clamp(0, last_foothold),
+  }
+
+  if target == from { return }
+  @draw(climb => climb.slide_toward(target))
+  @refused_nudges = if @climb.tip() == from { @refused_nudges + 1 } else { 0 }
+  if @refused_nudges == nudges_to_tug { @tug() }
 }
 
 fn Attempt.tug(edit self) {

@@ -1,0 +1,42 @@
+import test_tabs { css, open_tab, wait }
+import ./player { pen }
+
+with test_tabs
+
+test "each tap of an arrow takes one step, which the keys can undo and redo" {
+  tab = open_tab("/")
+  for key in ["right", "right", "up", "up", "up", "left", "down", "alt+right"] { tab.press(key) }
+  expect pen(tab) == (1, 2)
+  tab.press("ctrl+z")
+  expect pen(tab) == (1, 3)
+  tab.press("ctrl+shift+z")
+  expect pen(tab) == (1, 2)
+}
+
+test "a held arrow stops at the rope's limit, and tugs only if it stays held" {
+  tab = open_tab("/")
+  tab.key_down("right")
+  wait(500ms)
+  expect pen(tab) == (29, 0) and tab.count(css(".tug")) == 0
+  wait(2s)
+  expect pen(tab) == (29, 0) and tab.count(css(".tug")) == 1
+}
+
+test "pushing at the chart's edge isn't a tug" {
+  tab = open_tab("/")
+  tab.key_down("left")
+  wait(2s)
+  expect tab.texts(css(".tugs p")) == ["Guard wakes in 3 tugs"]
+}
+
+test "two arrows move both climbers, until they're let go" {
+  tab = open_tab("/")
+  tab.key_down("right")
+  tab.key_down("up")
+  wait(400ms)
+  tab.key_up("right")
+  tab.key_up("up")
+  stopped = pen(tab)
+  wait(1s)
+  expect 30 <= stopped.1 <= 40 and stopped.0 == stopped.1 + 1 and pen(tab) == stopped
+}
