@@ -56,6 +56,8 @@
 .figures { grid-area: figures; display: flex; gap: 1rem; align-items: center; padding-inline: 3.5% }
 .picture { grid-area: picture; position: relative }
 .scene { display: block; width: 100%; border-radius: 14px; user-select: none; -webkit-user-select: none }
+.by-lantern { --zenith: #12143f; --horizon: #4d3f7c; --cloud: #35356f; --moon: 0.55; --moon-cover: 1; --candle: 1; --gloom: brightness(0.82) }
+.by-dark { --zenith: #06061a; --horizon: #23234f; --cloud: #17183c; --moon: 0; --moon-cover: 1; --gloom: brightness(0.66) saturate(0.7) }
 .square { grid-area: square }
 .caption { grid-area: caption; min-height: 2.7em; margin: 0; line-height: 1.35; text-align: center; text-wrap: balance }
 .tools { grid-area: tools; display: flex; flex-wrap: wrap; gap: 0.5rem; justify-content: center; align-content: start }

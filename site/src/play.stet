@@ -72,10 +72,10 @@ pub view Play(night: Night, checked: CheckedRoof) {
     </hgroup>
     <div class="figures"><Gauge roof={checked.roof} point={@pose.point}/><Tugs count={@tugs}/></div>
     <div class="picture">
-      <Scene plan={night.plan} roof={checked.roof} pose={@pose} tugs={@tugs}/>
+      <Scene plan={night.plan} light={night.light} roof={checked.roof} pose={@pose} tugs={@tugs}/>
     </div>
-    <div class="square"><Chart plan={night.plan} attempt={edit @attempt}/></div>
-    <p class="caption" role="status">{narration.describe(@attempt)}</p>
+    <div class="square"><Chart plan={night.plan} light={night.light} attempt={edit @attempt}/></div>
+    <p class="caption" role="status">{narration.describe(@attempt, night.light)}</p>
     <Tools attempt={@attempt} on.run={run(value)}/>
   </Book>
 }

@@ -6,6 +6,8 @@ polyline { fill: none; stroke-linecap: round; stroke-linejoin: round }
 .west { color: var(--pip) }
 .east { color: var(--bruno) }
 
+.fog { fill: #0a0a20 }
+.lamplight { stroke: white }
 .unsafe { fill: #2c2f60 }
 .hatching { stroke: #3a3e78; stroke-width: 0.8 }
 .safe { fill: var(--paper) }

@@ -1,5 +1,6 @@
 // The square in which the player draws.
 import ../rules/attempt { Attempt }
+import ../rules/nights { Light }
 import ../rules/plan { Plan }
 import ../rules/roof { Point, Roof, in_feet, start, summit }
 import ../shapes { Vector }
@@ -9,7 +10,7 @@ import ./region
 // The pointer that's drawing, and how far the pen was from it when it was picked up.
 data Grip { pointer: Int, offset: Vector }
 
-pub view Chart(plan: Plan, edit attempt: Attempt) {
+pub view Chart(plan: Plan, light: Light, edit attempt: Attempt) {
   var grip: Grip? = none
   live line = layout.polyline(@attempt.climb.line)
 
@@ -41,7 +42,12 @@ pub view Chart(plan: Plan, edit attempt: Attempt) {
     on.pointerup={release(event)}
     on.pointercancel={release(event)}
   >
-    <Maze plan={plan}/>
+    <rect class="fog" width={size} height={size}/>
+    match if @attempt.is_over() { Light.moon } else { light } {
+      :moon => <Maze plan={plan}/>
+      :lantern => <Lamplit line={@line}><Maze plan={plan}/></Lamplit>
+      :dark => {}
+    }
     <Axes plan={plan}/>
     <Guides roof={@attempt.climb.roof()} point={@attempt.pose().point}/>
     <polyline class="line-edge" points={@line}/>
@@ -73,6 +79,23 @@ view Maze(plan: Plan) {
   </defs>
   <rect width={size} height={size} fill="url(#hatching)"/>
   <path class="safe" d={region.outline(plan)}/>
+}
+
+// Shows its children only near the line. Several faint strokes give a soft edge, for less work
+// than a blur would.
+view Lamplit(line: Str, children: view()) {
+  <mask id="lamplight">
+    for width in [100, 88, 76, 64, 52] {
+      // The start is repeated, since a line of one point isn't drawn.
+      <polyline
+        class="lamplight"
+        stroke-width={width}
+        stroke-opacity={F64(112 - width) / 60.0}
+        points="{place(start).pair()} {line}"
+      />
+    }
+  </mask>
+  <g mask="url(#lamplight)">children()</g>
 }
 
 view Axes(plan: Plan) {

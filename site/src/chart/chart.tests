@@ -61,3 +61,14 @@ test "a second finger is ignored, and an interrupted touch keeps its line" {
   tab.click("Undo")
   expect pen(tab) == drawn
 }
+
+test "a lantern shows the safe region only along the line, and the dark doesn't show it at all" {
+  tab = open_tab("/?night=4")
+  expect tab.count(css(".safe")) == 1 and tab.count(css("[mask] .safe")) == 0
+  tab.visit("/?night=5")
+  tab.press("right")
+  expect tab.count(css(".safe")) == 1 and tab.count(css("[mask] .safe")) == 1
+  expect attribute(tab, ".lamplight:first-child", "points") == "0.0,480.0 0.0,480.0 1.0,480.0"
+  tab.visit("/?night=9")
+  expect tab.count(css(".safe")) == 0
+}

@@ -1,10 +1,13 @@
 .zenith { stop-color: var(--zenith, #1b1f5a) }
 .horizon { stop-color: var(--horizon, #7a62a8) }
 .star { fill: #fdf3d0; opacity: 0.75 }
+.moon { opacity: var(--moon, 1) }
+.moon-cover { opacity: var(--moon-cover, 0) }
 .crater { fill: #eadcae }
 .cloud { fill: var(--cloud, #5b58a0) }
 .hills { fill: #1c1c48; opacity: 0.75 }
 
+.castle { filter: var(--gloom, none) }
 .joints { fill: none; stroke: #0e0e30; stroke-opacity: 0.32; stroke-width: 2 }
 .slates { fill: #30305f }
 .west-tiles { fill: #c45f57 }

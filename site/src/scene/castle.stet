@@ -46,6 +46,7 @@ pub view Sky() {
     <circle class="crater" cx="24" cy="20" r="17"/>
     <circle class="crater" cx="-16" cy="34" r="7"/>
   </g>
+  <g class="moon-cover"><Cloud transform="translate(-620 -630) scale(1.6)"/></g>
   <Cloud transform="translate(300 -660) scale(1.1)"/>
   <Cloud transform="translate(-660 -430) scale(0.9)"/>
   <path class="hills" d="M-620 -30Q-520 -120 -380 -40T0 -40T380 -30Q520 -150 620 -70V258H-620Z"/>

@@ -9,3 +9,5 @@
 
 /* Once the guard is awake, a light comes on in every window. */
 .roused { --unlit-window: #ffb347 }
+
+.candle { opacity: var(--candle, 0) }

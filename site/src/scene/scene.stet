@@ -1,6 +1,7 @@
 // The picture in which the climbers act out the line.
 import math { pi }
 import ../rules/attempt { tugs_to_wake }
+import ../rules/nights { Light }
 import ../rules/plan { Plan }
 import ../rules/playback { Pose }
 import ../rules/roof { Point, Progress, Roof, Side, in_feet, last_foothold, summit }
@@ -12,11 +13,11 @@ import ./skyline { Wing }
 
 const waist = Vector(0.0, -38.0)
 
-pub view Scene(plan: Plan, roof: Roof, pose: Pose, tugs: Int) {
+pub view Scene(plan: Plan, light: Light, roof: Roof, pose: Pose, tugs: Int) {
   point = pose.point
 
   <svg
-    class="scene"
+    class="scene by-{light.name}"
     class.roused={tugs >= tugs_to_wake}
     viewBox={skyline.view_box}
     role="img"
@@ -76,6 +77,7 @@ view Climber(wing: Wing, side: Side, progress: Progress, is_retreating: Bool, is
   facing = if is_retreating { wing.outward } else { -wing.outward }
 
   <g class="climber {wing.name}" transform="translate({feet.pair()})">
+    <circle class="candle" cy="-50" r="170" fill="url(#glow)"/>
     <g
       class="body"
       transform="rotate({lean(wing, side, progress).to_fixed(1)}) scale({facing * 1.1} 1.1)"
