@@ -12,7 +12,7 @@ import ./rules/nights { Night }
 import ./rules/route { CheckedRoof }
 import ./scene/scene { Scene }
 
-type Command = undo | redo | start_over
+type Command = undo | redo | start_over | ask_owl
 
 const commands = [
   shortcuts.Command { id: Command.undo, label: "Undo", keys: "mod+z" },
@@ -62,6 +62,7 @@ pub view Play(night: Night, checked: CheckedRoof) {
       :undo => @attempt.undo()
       :redo => @attempt.redo()
       :start_over => @attempt = Attempt(checked)
+      :ask_owl => @attempt.ask_owl()
     }
   }
 
@@ -89,5 +90,8 @@ view Tools(attempt: Attempt, on.run: Command) {
       <Icon name={icons.redo_2}/>"Redo"
     </button>
     <button on.click={on.run(:start_over)}><Icon name={icons.rotate_ccw}/>"Start over"</button>
+    <button disabled={attempt.is_over()} on.click={on.run(:ask_owl)}>
+      <Icon name={icons.bird}/>"Ask the owl"
+    </button>
   </div>
 }

@@ -46,3 +46,11 @@ test "the caption says who is too high, and who is going back" {
     expect tab.has_text(css(".caption"), words)
   }
 }
+
+test "the owl's hint begins at the pen, and doesn't move it" {
+  tab = open_tab("/?night=9")
+  tab.press("up")
+  expect tab.count(css(".hint")) == 0
+  tab.click("Ask the owl")
+  expect player.attribute(tab, ".hint", "points").starts_with("0.0,479.0 ") and pen(tab) == (0, 1)
+}

@@ -22,6 +22,7 @@ polyline { fill: none; stroke-linecap: round; stroke-linejoin: round }
 .origin, .goal path { fill: var(--gold) }
 .goal circle { fill: var(--night); stroke: var(--gold); stroke-width: 2 }
 
+.hint { stroke: #8f7bff; stroke-width: 5; stroke-dasharray: 0 10 }
 .line-edge { stroke: #5b2d12; stroke-width: 6 }
 .line { stroke: #f0a63c; stroke-width: 3 }
 .tug { stroke: var(--alarm); stroke-width: 3.5; stroke-linecap: round }

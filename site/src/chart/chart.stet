@@ -5,6 +5,7 @@ import ../rules/plan { Plan }
 import ../rules/roof { Point, Roof, in_feet, start, summit }
 import ../shapes { Vector }
 import ./layout { place, size }
+import ./owl { Owl }
 import ./region
 
 // The pointer that's drawing, and how far the pen was from it when it was picked up.
@@ -50,6 +51,10 @@ pub view Chart(plan: Plan, light: Light, edit attempt: Attempt) {
     }
     <Axes plan={plan}/>
     <Guides roof={@attempt.climb.roof()} point={@attempt.pose().point}/>
+    if not @attempt.is_over() and @attempt.hint.last() is some(perch) {
+      <polyline class="hint" points={layout.polyline(@attempt.hint)}/>
+      <g transform="translate({place(perch).pair()})"><Owl/></g>
+    }
     <polyline class="line-edge" points={@line}/>
     <polyline class="line" points={@line}/>
     for i, tug in @attempt.tugs key i {

@@ -4,6 +4,7 @@ import ./climb { Climb }
 import ./playback { Playback, Pose }
 import ./roof { Point, last_foothold, summit }
 import ./route { CheckedRoof }
+import ./search
 
 // The pen slides along an edge only while the pointer is this near, in steps. A pointer that's
 // further off could drag it through half the maze.
@@ -22,10 +23,12 @@ const nudges_to_tug = 45
 const tug_spacing = 36
 
 pub const tugs_to_wake = 3
+const hint_steps = 160
 
 pub type Attempt {
   pub readonly climb: Climb,
   pub readonly tugs: List<Point> = [],
+  pub readonly hint: List<Point> = [],
   history: undo.History<Climb> = undo.History<Climb>.new(max_steps: 200),
   is_new_stroke: Bool = true,
   refused_nudges: Int = 0,
@@ -68,6 +71,15 @@ fn Attempt.tug(edit self) {
   @tugs.push(tip)
 }
 
+// The owl shows the next part of a route from wherever the pen is. Every step can be retraced, so
+// there always is one.
+pub fn Attempt.ask_owl(edit self) {
+  if @is_over() { return }
+  way = search.to_summit(@climb.roof(), @climb.tip()) else panic("the climbers are cut off")
+  @hint = way[..min(way.size, hint_steps + 1)]
+}
+
+pub fn Attempt.has_asked_owl(self) -> Bool { not @hint.is_empty() }
 pub fn Attempt.is_guard_awake(self) -> Bool { @tugs.size >= tugs_to_wake }
 
 // A stroke is recorded at its first step, so one that's interrupted needs no tidying up.

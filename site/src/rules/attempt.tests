@@ -1,4 +1,4 @@
-import ./samples { at, checked, plain }
+import ./samples { at, bump, checked, plain }
 
 test "the pen slides for a near pointer, and stops dead for a far one" {
   var near = Attempt(checked(plain)), far = Attempt(checked(plain))
@@ -36,4 +36,16 @@ test "brushing the edge isn't a tug, and leaning on one place is only one" {
   expect attempt.climb.tip() == at(54, 14) and attempt.tugs.is_empty()
   for _ in 0..5 { attempt.pull_toward(at(300, 14)) }
   expect attempt.tugs == [at(54, 14)]
+}
+
+test "the owl leads to the summit from wherever a player has wandered" (targets: List<Point>) {
+  var attempt = Attempt(checked(bump))
+  for target in targets { attempt.pull_toward(target) }
+  tugs = attempt.tugs.size
+  for _ in 0..8 {
+    attempt.ask_owl()
+    for point in copy attempt.hint { attempt.pull_toward(point) }
+  }
+
+  expect attempt.is_over() and attempt.tugs.size == tugs
 }
