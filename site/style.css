@@ -55,7 +55,9 @@
 
 .figures { grid-area: figures; display: flex; gap: 1rem; align-items: center; padding-inline: 3.5% }
 .picture { grid-area: picture; position: relative }
-.scene { display: block; width: 100%; border-radius: 14px; user-select: none; -webkit-user-select: none }
+.scene { position: relative; overflow: hidden; border-radius: 14px; user-select: none; -webkit-user-select: none }
+.scene > svg { display: block; width: 100% }
+.cast { position: absolute; inset: 0; will-change: transform }
 .by-lantern { --zenith: #12143f; --horizon: #4d3f7c; --cloud: #35356f; --moon: 0.55; --moon-cover: 1; --candle: 1; --gloom: brightness(0.82) }
 .by-dark { --zenith: #06061a; --horizon: #23234f; --cloud: #17183c; --moon: 0; --moon-cover: 1; --gloom: brightness(0.66) saturate(0.7) }
 .square { grid-area: square }

@@ -94,7 +94,7 @@ fn Attempt.draw(edit self, extend: fn(edit Climb)) {
 }
 
 fn finish_if_near(edit climb: Climb) {
-  if climb.tip().steps_to(summit) > summit_reach { return }
+  if climb.is_over() or climb.tip().steps_to(summit) > summit_reach { return }
   var finished = copy climb
   finished.slide_toward(summit)
   if finished.is_over() { climb = finished }

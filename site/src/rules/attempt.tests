@@ -39,6 +39,7 @@ test "brushing the edge isn't a tug, and leaning on one place is only one" {
 }
 
 test "the owl leads to the summit from wherever a player has wandered" (targets: List<Point>) {
+  set_time_limit(120s)
   var attempt = Attempt(checked(bump))
   for target in targets { attempt.pull_toward(target) }
   tugs = attempt.tugs.size

@@ -18,7 +18,15 @@ fn scatter_stars() -> List<Vector> {
   })
 }
 
-pub view Sky() {
+// This is a picture of its own, so that the browser needn't repaint it for each step.
+pub view Backdrop(plan: Plan) {
+  <svg viewBox={skyline.view_box} aria-hidden="true">
+    <Sky/>
+    <Castle plan={plan}/>
+  </svg>
+}
+
+view Sky() {
   <defs>
     <linearGradient id="sky" x2="0" y2="1">
       <stop class="zenith" offset="0"/>
@@ -60,7 +68,7 @@ view Cloud(transform: Str) {
   />
 }
 
-pub view Castle(plan: Plan) {
+view Castle(plan: Plan) {
   ridge = skyline.ridge(plan)
 
   <Textures/>

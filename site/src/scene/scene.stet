@@ -6,7 +6,7 @@ import ../rules/plan { Plan }
 import ../rules/playback { Pose }
 import ../rules/roof { Point, Progress, Roof, Side, in_feet, last_foothold, summit }
 import ../shapes { Vector }
-import ./castle { Castle, Sky }
+import ./castle { Backdrop }
 import ./figures { Balloon, Prisoner }
 import ./guard { Guard }
 import ./skyline { Wing }
@@ -16,36 +16,36 @@ const waist = Vector(0.0, -38.0)
 pub view Scene(plan: Plan, light: Light, roof: Roof, pose: Pose, tugs: Int) {
   point = pose.point
 
-  <svg
-    class="scene by-{light.name}"
-    class.roused={tugs >= tugs_to_wake}
-    viewBox={skyline.view_box}
-    role="img"
-    aria-label="The castle"
-  >
-    <Sky/>
-    <Castle plan={plan}/>
-    <Guard tugs={tugs}/>
-    <g transform="translate({skyline.mooring.pair()})"><Balloon is_boarded={point == summit}/></g>
-    if point != summit {
-      is_taut = roof.is_taut(point)
-      <Rope roof={roof} point={point}/>
-      <Climber
-        wing={:west}
-        side={roof.west}
-        progress={point.across}
-        is_retreating={pose.is_west_retreating}
-        is_alarmed={is_taut}
-      />
-      <Climber
-        wing={:east}
-        side={roof.east}
-        progress={point.up}
-        is_retreating={pose.is_east_retreating}
-        is_alarmed={is_taut}
-      />
-    }
-  </svg>
+  <div class="scene by-{light.name}" class.roused={tugs >= tugs_to_wake}>
+    <Backdrop plan={plan}/>
+    <svg
+      class="cast"
+      viewBox={skyline.view_box}
+      role="img"
+      aria-label="Pip and Bruno on the castle’s roof"
+    >
+      <Guard tugs={tugs}/>
+      <g transform="translate({skyline.mooring.pair()})"><Balloon is_boarded={point == summit}/></g>
+      if point != summit {
+        is_taut = roof.is_taut(point)
+        <Rope roof={roof} point={point}/>
+        <Climber
+          wing={:west}
+          side={roof.west}
+          progress={point.across}
+          is_retreating={pose.is_west_retreating}
+          is_alarmed={is_taut}
+        />
+        <Climber
+          wing={:east}
+          side={roof.east}
+          progress={point.up}
+          is_retreating={pose.is_east_retreating}
+          is_alarmed={is_taut}
+        />
+      }
+    </svg>
+  </div>
 }
 
 // The rope straightens as its slack is used up. The band behind it is as tall as the slack, so
