@@ -9,3 +9,10 @@ pub view Book(children: view(), ...div) {
     <main class="spread">children()</main>
   </div>
 }
+
+pub view Heading(label: Str, title: Str, line: Str) {
+  <hgroup class="heading">
+    <h2><small>"{label} "</small> {title}</h2>
+    <p>{line}</p>
+  </hgroup>
+}

@@ -4,11 +4,14 @@ import widgets/shortcuts
 import ./arrows { Arrows, is_arrow }
 import ./book { Book }
 import ./chart/chart { Chart }
+import ./ending { Ending }
 import ./frames { Frames }
 import ./gauge { Gauge, Tugs }
 import ./narration
 import ./rules/attempt { Attempt }
-import ./rules/nights { Night }
+import ./rules/nights { Light }
+import ./rules/plan { Plan }
+import ./rules/roof { summit }
 import ./rules/route { CheckedRoof }
 import ./scene/scene { Scene }
 
@@ -19,7 +22,7 @@ const commands = [
   shortcuts.Command { id: Command.redo, label: "Redo", keys: "mod+shift+z" },
 ]
 
-pub view Play(night: Night, checked: CheckedRoof) {
+pub view Play(plan: Plan, light: Light, checked: CheckedRoof, heading: view(), onward: view()) {
   var attempt = Attempt(checked)
   var arrows = Arrows()
   var listener = shortcuts.Listener()
@@ -67,16 +70,16 @@ pub view Play(night: Night, checked: CheckedRoof) {
   }
 
   <Book on.keydown={press(event)} on.keyup={@arrows.release(event.key)}>
-    <hgroup class="heading">
-      <h2><small>"Night {night.number} "</small> {night.name}</h2>
-      <p>{night.story}</p>
-    </hgroup>
+    heading()
     <div class="figures"><Gauge roof={checked.roof} point={@pose.point}/><Tugs count={@tugs}/></div>
     <div class="picture">
-      <Scene plan={night.plan} light={night.light} roof={checked.roof} pose={@pose} tugs={@tugs}/>
+      <Scene plan={plan} light={light} roof={checked.roof} pose={@pose} tugs={@tugs}/>
+      if @pose.point == summit {
+        <Ending attempt={@attempt} on.replay={@attempt.replay()}>onward()</Ending>
+      }
     </div>
-    <div class="square"><Chart plan={night.plan} light={night.light} attempt={edit @attempt}/></div>
-    <p class="caption" role="status">{narration.describe(@attempt, night.light)}</p>
+    <div class="square"><Chart plan={plan} light={light} attempt={edit @attempt}/></div>
+    <p class="caption" role="status">{narration.describe(@attempt, light)}</p>
     <Tools attempt={@attempt} on.run={run(value)}/>
   </Book>
 }

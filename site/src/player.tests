@@ -1,5 +1,5 @@
 // What a player does and sees, for the page tests.
-import test_tabs { BrowserTab, css }
+import test_tabs { BrowserTab, css, wait }
 import ./reading
 import ./shapes { Vector }
 
@@ -31,4 +31,14 @@ pub fn stroke(tab: BrowserTab, points: [(Int, Int)]) {
   }
 
   tab.pointer_up()
+}
+
+// Routes for two nights, worked out by hand from the heights of their corners.
+pub const gatehouse_route = [(68, 165), (170, 337), (273, 165), (282, 150), (291, 165), (480, 480)]
+pub const dovecote_route = [(185, 78), (355, 155), (185, 234), (118, 266), (185, 303), (480, 480)]
+
+pub fn escape(tab: BrowserTab, route: [(Int, Int)]) {
+  tab.set_frame_rate(10)
+  stroke(tab, route)
+  wait(1s)
 }

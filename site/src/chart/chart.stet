@@ -60,7 +60,8 @@ pub view Chart(plan: Plan, light: Light, edit attempt: Attempt) {
     for i, tug in @attempt.tugs key i {
       <path class="tug" d="M-6 -6L6 6M6 -6L-6 6" transform="translate({place(tug).pair()})"/>
     }
-    <Pen point={@attempt.climb.tip()}/>
+    // Once the line is finished, the pen rides along it with the climbers.
+    <Pen point={if @attempt.is_over() { @attempt.pose().point } else { @attempt.climb.tip() }}/>
   </svg>
 }
 

@@ -25,6 +25,8 @@ const tug_spacing = 36
 pub const tugs_to_wake = 3
 const hint_steps = 160
 
+pub type Stars = Int where 0 <= it <= 3
+
 pub type Attempt {
   pub readonly climb: Climb,
   pub readonly tugs: List<Point> = [],
@@ -98,6 +100,13 @@ fn finish_if_near(edit climb: Climb) {
   var finished = copy climb
   finished.slide_toward(summit)
   if finished.is_over() { climb = finished }
+}
+
+pub fn Attempt.stars(self) -> Stars {
+  claim (result > 0) == (@climb.line.last() == summit)
+
+  if not @is_over() { return 0 }
+  1 + Int(not @is_guard_awake()) + Int(not @has_asked_owl())
 }
 
 pub fn Attempt.can_undo(self) -> Bool { @history.can_undo() and not @is_over() }

@@ -15,6 +15,8 @@ pub const offered: List<Night> = written.filter(night => has_route(night.plan))
 
 pub fn numbered(number: Int) -> Night? { offered.first_where(night => night.number == number) }
 
+pub fn after(number: Int) -> Night? { offered.first_where(night => night.number > number) }
+
 fn has_route(plan: Plan) -> Bool { plan.checked() is not none }
 
 const written: List<Night> = [

@@ -1,0 +1,26 @@
+.ending {
+  position: absolute;
+  inset: auto 0.7rem 0.7rem;
+  display: grid;
+  justify-items: center;
+  gap: 0.5rem;
+  padding: 0.8rem 0.5rem 1rem;
+  border: 1px solid var(--gold);
+  border-radius: 12px;
+  background: #131433ee;
+  animation: rise 0.5s ease-out;
+}
+
+h3 { margin: 0; font-size: clamp(1.2rem, 3vw, 1.7rem); font-style: italic }
+ul { display: flex; flex-wrap: wrap; justify-content: center; gap: 0 0.9em; margin: 0; padding: 0; list-style: none; font-size: clamp(0.76rem, 1.6vw, 1rem) }
+li { margin: 0 }
+li::before { content: "★ " / ""; color: var(--gold) }
+li.missed { color: var(--faint) }
+li.missed::before { content: "☆ " / ""; color: inherit }
+
+.stars { color: var(--gold); font-style: normal; letter-spacing: 0.08em }
+.unearned { color: #7c80bd }
+
+@keyframes rise {
+  from { translate: 0 1.5rem; opacity: 0 }
+}

@@ -1,0 +1,22 @@
+// One night of the story.
+import icons { Icon }
+import ./book { Heading }
+import ./play { Play }
+import ./rules/nights { Night }
+
+pub view Story(night: Night) {
+  live checked = night.plan.checked() else panic("a night was offered without a route")
+
+  <Play plan={night.plan} light={night.light} checked={@checked}>
+    view heading() {
+      <Heading label="Night {night.number}" title={night.name} line={night.story}/>
+    }
+    view onward() {
+      if nights.after(night.number) is some(next) {
+        <a class="button primary" href="?night={next.number}" autofocus>
+          "Next night" <Icon name={icons.arrow_right}/>
+        </a>
+      }
+    }
+  </Play>
+}
