@@ -1,12 +1,20 @@
 // The frame around every screen. A screen draws it itself, since only the outermost element
 // hears keys while nothing has the focus.
+import icons { Icon }
+import ./picker { Picker }
 
 pub view Book(children: view(), ...div) {
+  var is_picking = false
+
   <div class="book dark" ...>
     <header class="masthead">
       <h1>"Two Over the Wall"</h1>
+      <button class="ghost" on.click={@is_picking = true}>
+        <Icon name={icons.moon_star}/>"Nights"
+      </button>
     </header>
     <main class="spread">children()</main>
+    if @is_picking { <Picker on.close={@is_picking = false}/> }
   </div>
 }
 

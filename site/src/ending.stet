@@ -11,7 +11,7 @@ pub view Ending(attempt: Attempt, on.replay, children: view()) {
         if attempt.is_guard_awake() { "The guard woke." } else { "The guard slept on." }
       </li>
       <li class.missed={attempt.has_asked_owl()}>
-        if attempt.has_asked_owl() { "The owl helped." } else { "Nobody helped." }
+        if attempt.has_asked_owl() { "The owl helped." } else { "No owl was needed." }
       </li>
     </ul>
     <div class="row">

@@ -7,7 +7,8 @@ test "a clean escape earns three stars, and leads to the next night" {
   tab = open_tab("/")
   escape(tab, gatehouse_route)
   expect tab.texts(css(".ending h3")) == ["Over the wall! ★★★"]
-  expect tab.texts(css(".ending li")) == ["They got away.", "The guard slept on.", "Nobody helped."]
+  expect tab.texts(css(".ending li"))
+    == ["They got away.", "The guard slept on.", "No owl was needed."]
   expect tab.count(css(".balloon .prisoner")) == 2 and tab.count(css(".climber")) == 0
   stroke(tab, [(100, 400)])
   expect pen(tab) == (480, 480) and tab.count(css(".tug")) == 0

@@ -8,7 +8,7 @@ import ./ending { Ending }
 import ./frames { Frames }
 import ./gauge { Gauge, Tugs }
 import ./narration
-import ./rules/attempt { Attempt }
+import ./rules/attempt { Attempt, Stars }
 import ./rules/nights { Light }
 import ./rules/plan { Plan }
 import ./rules/roof { summit }
@@ -22,7 +22,14 @@ const commands = [
   shortcuts.Command { id: Command.redo, label: "Redo", keys: "mod+shift+z" },
 ]
 
-pub view Play(plan: Plan, light: Light, checked: CheckedRoof, heading: view(), onward: view()) {
+pub view Play(
+  plan: Plan,
+  light: Light,
+  checked: CheckedRoof,
+  heading: view(),
+  onward: view(),
+  on.escape: Stars,
+) {
   var attempt = Attempt(checked)
   var arrows = Arrows()
   var listener = shortcuts.Listener()
@@ -38,6 +45,12 @@ pub view Play(plan: Plan, light: Light, checked: CheckedRoof, heading: view(), o
       for _ in 0..@arrows.steps_due(seconds) { @attempt.nudge(@arrows.heading()) }
       @attempt.act(seconds)
     }
+  }
+
+  task report_escape {
+    run while @attempt.is_over()
+
+    on.escape(@attempt.stars())
   }
 
   // A key that's let go in another window is never reported.

@@ -2,12 +2,18 @@
 import icons { Icon }
 import ./book { Heading }
 import ./play { Play }
+import ./progress
 import ./rules/nights { Night }
 
 pub view Story(night: Night) {
   live checked = night.plan.checked() else panic("a night was offered without a route")
 
-  <Play plan={night.plan} light={night.light} checked={@checked}>
+  <Play
+    plan={night.plan}
+    light={night.light}
+    checked={@checked}
+    on.escape={progress.record(night.number, value)}
+  >
     view heading() {
       <Heading label="Night {night.number}" title={night.name} line={night.story}/>
     }

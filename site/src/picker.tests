@@ -1,0 +1,44 @@
+import test_tabs { css, open_blank_tab, open_tab }
+import ./player { dovecote_route, escape, gatehouse_route, pen }
+
+with test_tabs
+
+test "the picker opens a night afresh, and Back returns" {
+  tab = open_tab("/")
+  tab.press("right")
+  tab.click("Nights")
+  expect tab.count(css(".tile")) == 12 and tab.is_visible("0 of 36 stars")
+  tab.click(css(".tile", showing: "The Armory"))
+  expect tab.texts(css("h2")) == ["Night 10 The Armory"] and pen(tab) == (0, 0)
+  tab.back()
+  expect tab.texts(css("h2")) == ["Night 1 The Gatehouse"]
+}
+
+test "the best stars are kept, and the next visit opens the first unfinished night" {
+  tab = open_tab("/")
+  escape(tab, gatehouse_route)
+  tab.click("Start over")
+  tab.click("Ask the owl")
+  escape(tab, gatehouse_route)
+  expect tab.texts(css(".ending h3")) == ["Over the wall! ★★☆"]
+  tab.visit("/")
+  expect tab.texts(css("h2")) == ["Night 2 The Chapel"]
+  tab.click("Nights")
+  expect tab.texts(css(".tile"))[..2] == ["1. The Gatehouse ★★★", "2. The Chapel ☆☆☆"]
+}
+
+test "two tabs that are open at once keep each other's stars" {
+  (first, second) = (open_tab("/"), open_tab("/?night=9"))
+  second.click("Ask the owl")
+  escape(first, gatehouse_route)
+  escape(second, dovecote_route)
+  first.click("Nights")
+  expect first.is_visible("5 of 36 stars")
+}
+
+test "a damaged save, or a night that doesn't exist, opens the first night" {
+  tab = open_blank_tab()
+  tab.store(:local, "two-over-the-wall.progress", `{"best_by_night": {"1": 99}}`)
+  tab.visit("/?night=13")
+  expect tab.texts(css("h2")) == ["Night 1 The Gatehouse"]
+}
