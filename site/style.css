@@ -31,7 +31,7 @@
 :is(button, .button).primary { background: var(--gold); color: var(--night); font-weight: 700 }
 
 /* The width follows the window's height, so that both pictures fit without scrolling. */
-.book { max-width: max(56rem, (100dvh - 15.5rem) * 2.22); margin: auto; padding: 0 1rem 0.5rem }
+.book { max-width: max(56rem, (100dvh - 13.5rem) * 2.22); margin: auto; padding: 0 1rem 0.5rem }
 
 .masthead { display: flex; align-items: center; gap: 0.25rem; min-height: 3.2rem; border-bottom: 1px solid var(--edge) }
 .masthead h1 { margin: 0 auto 0 0; font-size: 1.45rem; font-style: italic; color: var(--gold); white-space: nowrap }
@@ -66,9 +66,19 @@
 
 @media (max-width: 760px) and (orientation: portrait) {
   .book { padding-inline: 0.6rem }
-  .masthead h1 { font-size: 1.2rem }
-  .heading h2 { font-size: 1.25rem }
-  .spread { grid-template: "heading" "picture" "square" "tools" "caption" "figures" / minmax(0, 1fr); gap: 0.4rem; padding-top: 0.4rem }
+  .book :is(button, .button) { padding-inline: 0.55rem; font-size: 0.9rem }
+  .masthead { min-height: 2.7rem; gap: 0 }
+  .masthead h1, .heading h2 { font-size: 1.15rem }
+  .heading p { font-size: 0.85rem; line-height: 1.25 }
+  .spread { grid-template: "heading" "picture" "caption" "square" "figures" "tools" / minmax(0, 1fr); gap: 0.3rem; padding-top: 0.3rem }
+  .figures { padding-inline: 0 }
+  .tools { gap: 0.3rem }
+
+  /* The castle gives up room, so that it can be seen while a finger is on the chart. */
+  .picture:not(.editable) .scene { max-width: max(15rem, 33svh); margin: auto }
+
+  /* The caption's height is fixed, or new words would move the chart under that finger. */
+  p.caption { height: 3.6em; align-content: center; font-size: 0.85rem; line-height: 1.2 }
 }
 
 @media (prefers-reduced-motion: reduce) {

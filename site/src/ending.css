@@ -7,7 +7,7 @@
   padding: 0.8rem 0.5rem 1rem;
   border: 1px solid var(--gold);
   border-radius: 12px;
-  background: #131433ee;
+  background: var(--night);
   animation: rise 0.5s ease-out;
 }
 
@@ -23,4 +23,8 @@ li.missed::before { content: "☆ " / ""; color: inherit }
 
 @keyframes rise {
   from { translate: 0 1.5rem; opacity: 0 }
+}
+
+@media (max-width: 760px) {
+  .ending { inset: auto 0 0; gap: 0.25rem; padding: 0.3rem 0.2rem 0.5rem }
 }

@@ -35,7 +35,7 @@ pub fn stroke(tab: BrowserTab, points: [(Int, Int)]) {
 
 // Routes for two nights, worked out by hand from the heights of their corners.
 pub const gatehouse_route = [(68, 165), (170, 337), (273, 165), (282, 150), (291, 165), (480, 480)]
-pub const dovecote_route = [(185, 78), (355, 155), (185, 234), (118, 266), (185, 303), (480, 480)]
+pub const dovecote_route = [(183, 87), (355, 174), (116, 295), (183, 327), (480, 480)]
 
 pub fn escape(tab: BrowserTab, route: [(Int, Int)]) {
   tab.set_frame_rate(10)

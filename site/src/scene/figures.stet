@@ -67,7 +67,7 @@ pub view Balloon(is_boarded: Bool) {
       <path class="silk" d="M-4 -78C-26 -146 -18 -220 0 -220S26 -146 4 -78Z"/>
       if is_boarded {
         for wing in Wing.all {
-          <g transform="translate({wing.outward * 17.0} -2) scale({wing.outward * 0.85} 0.85)">
+          <g transform="translate({wing.outward * 19.0} 1) scale({wing.outward * 0.72} 0.72)">
             <Prisoner wing={wing} stride={20.0}/>
           </g>
         }
