@@ -1,25 +1,27 @@
-// Chooses a screen by the address. It uses only the query, so the page works on any static host.
 import router
 import site
+import ./addresses
 import ./progress
-import ./rules/nights { Night }
+import ./shared { Refusal, Shared }
 import ./story { Story }
 
 const config = site.Config { base: "./" }
 
 view Page() {
-  if requested_night() is some(night) {
-    <Story key={night.number} night={night}/>
-  } else {
-    <Resume/>
+  match addresses.screen() {
+    :resume => <Resume/>
+    :story(night) => <Story key={night.number} night={night}/>
+    :shared(some(plan)) => <Shared key={router.url} plan={plan} light={addresses.light()}/>
+    :shared(none) => <Refusal
+      title="This link is torn"
+      reason="It doesn’t describe a roof. Part of it may be missing."
+    />
   }
 }
 
 // The night goes in the address, or finishing it would whisk the player on to the next.
 view Resume() {
   task redirect {
-    router.replace("?night={progress.first_unfinished().number}")
+    router.replace(addresses.of_night(progress.first_unfinished()))
   }
 }
-
-fn requested_night() -> Night? { nights.numbered(try (try router.query("night")).to_int()) }

@@ -1,6 +1,7 @@
 // The list of nights. None is locked, so a friend can be shown any of them.
 import icons { Icon }
 import widgets/dialog
+import ./addresses
 import ./ending { StarRow }
 import ./progress
 import ./rules/nights { Light, Night }
@@ -30,7 +31,7 @@ pub view Picker(on.close) {
 }
 
 view Tile(night: Night, on.pick) {
-  <a class="tile by-{night.light.name}" href="?night={night.number}" on.click={on.pick()}>
+  <a class="tile by-{night.light.name}" href={addresses.of_night(night)} on.click={on.pick()}>
     <svg viewBox="-640 -720 1280 820" preserveAspectRatio="none" aria-hidden="true">
       <polygon points="-640,100 -640,0 {shapes.points(skyline.ridge(night.plan))} 640,0 640,100"/>
     </svg>

@@ -1,5 +1,6 @@
 // One night of the story.
 import icons { Icon }
+import ./addresses
 import ./book { Heading }
 import ./play { Play }
 import ./progress
@@ -19,7 +20,7 @@ pub view Story(night: Night) {
     }
     view onward() {
       if nights.after(night.number) is some(next) {
-        <a class="button primary" href="?night={next.number}" autofocus>
+        <a class="button primary" href={addresses.of_night(next)} autofocus>
           "Next night" <Icon name={icons.arrow_right}/>
         </a>
       }

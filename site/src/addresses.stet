@@ -1,0 +1,22 @@
+// The page's addresses. They use only the query, so the page works on any static host.
+import router
+import ./rules/link
+import ./rules/nights { Light, Night }
+import ./rules/plan { Plan }
+
+pub type Screen = resume | story(Night) | shared(Plan?)
+
+pub fn screen() -> Screen {
+  if router.query("roof") is some(code) { return :shared(link.decode(code)) }
+  if requested_night() is some(night) { :story(night) } else { :resume }
+}
+
+pub fn light() -> Light { Light.from_name(router.query("light") else "") else :moon }
+
+fn requested_night() -> Night? { nights.numbered(try (try router.query("night")).to_int()) }
+
+pub fn of_night(night: Night) -> Href { "?night={night.number}" }
+
+pub fn of_roof(plan: Plan, lit_by: Light) -> Href {
+  "?roof={link.encode(plan)}&light={lit_by.name}"
+}

@@ -1,0 +1,30 @@
+import test_tabs { css, open_tab, wait }
+import ./player { attribute }
+
+with test_tabs
+
+test "a link opens its own roof, in its own light" {
+  tab = open_tab("/?roof=4_9x40.16x16_&light=dark")
+  expect attribute(tab, ".ridge", "points")
+    == "-500.0,0.0 -410.0,-400.0 -340.0,-160.0 0.0,-600.0 500.0,0.0"
+  expect tab.texts(css(".gauge")) == ["Dead level · 4 ft of slack"] and tab.count(css(".safe")) == 0
+}
+
+test "a linked roof can be climbed by keys alone, and adds no stars to the story" {
+  tab = open_tab("/?roof=5__")
+  tab.key_down("right")
+  tab.key_down("up")
+  wait(7s)
+  expect tab.texts(css(".ending h3")) == ["Over the wall! ★★★"]
+  tab.click("Nights")
+  expect tab.is_visible("0 of 36 stars")
+}
+
+test "a roof with no route isn't offered, and nor is a torn link" {
+  tab = open_tab("/?roof=5_10x-8_")
+  expect tab.texts(css("h2")) == ["There’s no way over this roof"] and tab.count(css(".chart")) == 0
+  tab.visit("/?roof=5_10x")
+  expect tab.texts(css("h2")) == ["This link is torn"]
+  tab.click("Back to the story")
+  expect tab.texts(css("h2")) == ["Night 1 The Gatehouse"] and tab.count(css(".chart")) == 1
+}
