@@ -1,0 +1,34 @@
+import ../rules/link
+import ../rules/plan { Plan }
+import ../rules/samples { bump, plain }
+
+type Edit = add | remove | move(index: u8, inward: i8, height: i8)
+
+test "a plan builds after any edits" (edits: List<Edit>) {
+  var west = copy bump.west
+  for change in edits {
+    match change {
+      :add => add_bump(edit west)
+      :remove => remove_bump(edit west)
+      :move(index, inward, height) if not west.is_empty() => {
+        move_corner(edit west, Int(index) % west.size, inward, height)
+      }
+      :move(..) => {}
+    }
+
+    expect Plan { ..plain, west }.build() is not none
+  }
+}
+
+test "a bump goes in the widest slope, and a corner stops short of its neighbor" {
+  var draft = copy bump
+  add_bump(edit draft.west)
+  move_corner(edit draft.west, 0, 30, 99)
+  expect link.encode(draft) == "5_15x70.16x16.27x50.39x26_"
+}
+
+test "a side holds six bumps" {
+  var corners = List<Corner>()
+  for _ in 0..9 { add_bump(edit corners) }
+  expect corners.size == 12
+}
