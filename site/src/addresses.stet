@@ -4,10 +4,14 @@ import ./rules/link
 import ./rules/nights { Light, Night }
 import ./rules/plan { Plan }
 
-pub type Screen = resume | story(Night) | shared(Plan?)
+pub type Screen = resume | story(Night) | shared(Plan) | workshop(Plan) | torn_link
 
 pub fn screen() -> Screen {
-  if router.query("roof") is some(code) { return :shared(link.decode(code)) }
+  if router.query("roof") is some(code) { return :shared(link.decode(code) else return :torn_link) }
+  if router.query("build") is some(code) {
+    return :workshop(link.decode(code) else return :torn_link)
+  }
+
   if requested_night() is some(night) { :story(night) } else { :resume }
 }
 
@@ -19,4 +23,8 @@ pub fn of_night(night: Night) -> Href { "?night={night.number}" }
 
 pub fn of_roof(plan: Plan, lit_by: Light) -> Href {
   "?roof={link.encode(plan)}&light={lit_by.name}"
+}
+
+pub fn of_draft(plan: Plan, lit_by: Light) -> Href {
+  "?build={link.encode(plan)}&light={lit_by.name}"
 }

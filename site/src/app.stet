@@ -4,6 +4,7 @@ import ./addresses
 import ./progress
 import ./shared { Refusal, Shared }
 import ./story { Story }
+import ./workshop/workshop { Workshop }
 
 const config = site.Config { base: "./" }
 
@@ -11,8 +12,9 @@ view Page() {
   match addresses.screen() {
     :resume => <Resume/>
     :story(night) => <Story key={night.number} night={night}/>
-    :shared(some(plan)) => <Shared key={router.url} plan={plan} light={addresses.light()}/>
-    :shared(none) => <Refusal
+    :shared(plan) => <Shared key={router.url} plan={plan} light={addresses.light()}/>
+    :workshop(plan) => <Workshop first_plan={plan} first_light={addresses.light()}/>
+    :torn_link => <Refusal
       title="This link is torn"
       reason="It doesn’t describe a roof. Part of it may be missing."
     />

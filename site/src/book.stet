@@ -1,9 +1,13 @@
 // The frame around every screen. A screen draws it itself, since only the outermost element
 // hears keys while nothing has the focus.
 import icons { Icon }
+import ./addresses
 import ./picker { Picker }
+import ./rules/plan { Plan }
 
-pub view Book(children: view(), ...div) {
+const first_draft = Plan([(9, 34), (18, 12), (28, 52), (38, 26)], [(15, 43), (30, 4)], 4)
+
+pub view Book(is_building: Bool = false, children: view(), ...div) {
   var is_picking = false
 
   <div class="book dark" ...>
@@ -12,6 +16,11 @@ pub view Book(children: view(), ...div) {
       <button class="ghost" on.click={@is_picking = true}>
         <Icon name={icons.moon_star}/>"Nights"
       </button>
+      if not is_building {
+        <a class="button ghost" href={addresses.of_draft(first_draft, :moon)}>
+          <Icon name={icons.hammer}/>"Build"
+        </a>
+      }
     </header>
     <main class="spread">children()</main>
     if @is_picking { <Picker on.close={@is_picking = false}/> }

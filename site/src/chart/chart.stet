@@ -76,6 +76,15 @@ fn offset_of_pen(tip: Point, event: PointerEvent) -> Vector {
   if offset.x.hypot(offset.y) <= reach { offset } else { Vector {} }
 }
 
+// A chart that's only for looking at, with a route on it.
+pub view Preview(plan: Plan, route: [Point]) {
+  <svg class="chart" viewBox={layout.view_box} role="img" aria-label="This roof’s chart">
+    <Maze plan={plan}/>
+    <polyline class="line" points={layout.polyline(route)}/>
+    <Axes plan={plan}/>
+  </svg>
+}
+
 view Maze(plan: Plan) {
   <defs>
     <pattern id="hatching" width="8" height="8" patternUnits="userSpaceOnUse">

@@ -1,6 +1,6 @@
 // Where things are in the picture of the castle. A foot is ten units, the summit is above x = 0,
 // and the climbers start at y = 0.
-import ../rules/plan { Corner, Plan, side_width, summit_height, with_ends }
+import ../rules/plan { Corner, Plan, highest, lowest, side_width, summit_height, with_ends }
 import ../rules/roof { Spot, in_feet }
 import ../shapes { Vector }
 
@@ -28,6 +28,17 @@ pub fn Wing.place_spot(self, spot: Spot) -> Vector {
 
 pub fn Wing.place_corner(self, corner: Corner) -> Vector {
   @place(F64(corner.inward), F64(corner.height))
+}
+
+// How many feet in and up a position is. It's given as two shares of the whole picture.
+pub fn Wing.feet_at(self, from_left: F64, from_top: F64) -> (Int, Int) {
+  inward = F64(side_width) - @outward * (left + from_left * width) / scale
+  above = -(top + from_top * height) / scale
+  (inward.round().to_int_clamped(0, side_width), above.round().to_int_clamped(lowest, highest))
+}
+
+pub fn Wing.corners(self, plan: Plan) -> [Corner] {
+  if self == :west { plan.west } else { plan.east }
 }
 
 // The line that the climbers walk on, from left to right.

@@ -1,0 +1,7 @@
+.editor { touch-action: none }
+.handle { cursor: grab; outline: none }
+.reach { fill: transparent }
+.handle:is(:hover, :focus-visible) .reach { fill: #fff4 }
+.dot { stroke: var(--paper); stroke-width: 6 }
+.west .dot { fill: var(--pip) }
+.east .dot { fill: var(--bruno) }

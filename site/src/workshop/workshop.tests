@@ -1,0 +1,54 @@
+import test_tabs { css, open_tab, wait }
+import ../player { attribute }
+
+with test_tabs
+
+test "dragging a corner out of reach takes the roof off offer, until there's more slack" {
+  tab = open_tab("/?build=5__20x30")
+  expect tab.is_visible("Checked: there’s a way over.")
+    and attribute(tab, ".line", "points").ends_with(" 480.0,0.0")
+  maze = attribute(tab, ".safe", "d")
+  tab.point_at(css(".editor"), 300.0, -300.0)
+  tab.pointer_down()
+  tab.point_at(css(".editor"), 400.0, 70.0)
+  tab.pointer_up()
+  tab.point_at(css(".editor"), 200.0, -200.0)
+  expect attribute(tab, ".ridge", "points") == "-500.0,0.0 0.0,-600.0 400.0,70.0 500.0,0.0"
+  expect tab.is_disabled("Climb it") and tab.has_text(css(".verdict"), "no way over")
+  expect attribute(tab, ".line", "points") == "" and attribute(tab, ".safe", "d") != maze
+  tab.type("Slack", "7")
+  expect tab.is_enabled("Climb it")
+}
+
+test "the arrow keys move a corner the way that they point, on either side" {
+  tab = open_tab("/?build=5_20x30_20x30")
+  tab.press_in(css(".handle.west"), "right")
+  tab.press("up")
+  tab.press_in(css(".handle.east"), "right")
+  wait(1s)
+  tab.reload()
+  expect attribute(tab, ".ridge", "points")
+    == "-500.0,0.0 -290.0,-310.0 0.0,-600.0 310.0,-300.0 500.0,0.0"
+}
+
+test "a draft can be climbed at once, and Back returns to it" {
+  tab = open_tab("/?build=5__20x30")
+  tab.click("Add a bump for Pip")
+  tab.click("Remove a bump for Bruno")
+  tab.type("Light", "Lantern")
+  tab.click("Climb it")
+  expect tab.address() == "/?roof=5_16x42.34x18_&light=lantern" and tab.count(css(".pen")) == 1
+  tab.back()
+  expect tab.count(css(".handle.west")) == 2 and tab.is_disabled("Remove a bump for Bruno")
+}
+
+test "the workshop opens on a roof that has a route, and so does each surprise" {
+  tab = open_tab("/")
+  tab.click("Build")
+  for _ in 0..3 {
+    expect tab.is_enabled("Climb it")
+    ridge = attribute(tab, ".ridge", "points")
+    tab.click("Surprise me")
+    expect attribute(tab, ".ridge", "points") != ridge
+  }
+}
