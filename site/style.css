@@ -26,8 +26,8 @@
   --font-sans: var(--font-heading);
 }
 
-:is(button, .button):not(.primary, .ghost) { background: var(--panel); border-color: var(--edge); color: var(--paper) }
-:is(button, .button):not(.primary, :disabled):hover { background: #30336a }
+:is(button, .button):not(.primary, .ghost, .link) { background: var(--panel); border-color: var(--edge); color: var(--paper) }
+:is(button, .button):not(.primary, .link, :disabled):hover { background: #30336a }
 :is(button, .button).primary { background: var(--gold); color: var(--night); font-weight: 700 }
 
 /* The width follows the window's height, so that both pictures fit without scrolling. */
@@ -52,6 +52,7 @@
 .heading h2 { margin: 0; font-size: 1.6rem }
 .heading small { margin-right: 0.3em; font-size: 0.8rem; letter-spacing: 0.12em; text-transform: uppercase; color: var(--gold) }
 .heading p { margin: 0; font-style: italic; color: var(--faint) }
+.heading :is(a, .link) { font: inherit; color: var(--gold); text-decoration: underline }
 
 .figures { grid-area: figures; display: flex; gap: 1rem; align-items: center; padding-inline: 3.5% }
 .picture { grid-area: picture; position: relative }
@@ -66,7 +67,7 @@
 
 @media (max-width: 760px) and (orientation: portrait) {
   .book { padding-inline: 0.6rem }
-  .book :is(button, .button) { padding-inline: 0.55rem; font-size: 0.9rem }
+  .book :is(button, .button):not(.link, .icon) { padding-inline: 0.55rem; font-size: 0.9rem }
   .masthead { min-height: 2.7rem; gap: 0 }
   .masthead h1, .heading h2 { font-size: 1.15rem }
   .heading p { font-size: 0.85rem; line-height: 1.25 }

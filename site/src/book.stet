@@ -1,6 +1,7 @@
 // The frame around every screen. A screen draws it itself, since only the outermost element
 // hears keys while nothing has the focus.
 import icons { Icon }
+import widgets/toasts
 import ./addresses
 import ./picker { Picker }
 import ./rules/plan { Plan }
@@ -23,13 +24,15 @@ pub view Book(is_building: Bool = false, children: view(), ...div) {
       }
     </header>
     <main class="spread">children()</main>
+    <toasts.ToastList/>
     if @is_picking { <Picker on.close={@is_picking = false}/> }
   </div>
 }
 
-pub view Heading(label: Str, title: Str, line: Str) {
+pub view Heading(label: Str, title: Str, children: view()) {
+  <title>"{title} · Two Over the Wall"</title>
   <hgroup class="heading">
     <h2><small>"{label} "</small> {title}</h2>
-    <p>{line}</p>
+    <p>children()</p>
   </hgroup>
 }

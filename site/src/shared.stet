@@ -1,5 +1,9 @@
 // A roof that came from a link. Anyone can write one, so it's checked like any other.
+import browser
+import widgets/toasts
+import ./addresses
 import ./book { Book, Heading }
+import ./new_roof { NewRoofButton }
 import ./play { Play }
 import ./rules/nights { Light }
 import ./rules/plan { Plan }
@@ -10,19 +14,29 @@ pub view Shared(plan: Plan, light: Light) {
   if @checked is some(roof) {
     <Play plan={plan} light={light} checked={roof} on.escape={}>
       view heading() {
-        <Heading
-          label={light.title}
-          title="An Uncharted Roof"
-          line="It was on no map, but the owl swore that there was a way over."
-        />
+        <Heading label={light.title} title="An Uncharted Roof">
+          "It’s on no map. "
+          <button class="link" on.click={await copy_link()}>"Copy its link"</button>
+          " for a friend, or "
+          <a href={addresses.of_draft(plan, light)}>"rebuild it"</a>
+          "."
+        </Heading>
       }
-      view onward() { <a class="button primary" href="?">"Back to the story"</a> }
+      view onward() { <NewRoofButton light={light}/> }
     </Play>
   } else {
     <Refusal
       title="There’s no way over this roof"
       reason="No line keeps the climbers level all the way to the balloon."
     />
+  }
+}
+
+fn copy_link() {
+  if await Clipboard.write(window.location.href) {
+    toasts.show("The link is copied.", kind: :success)
+  } else {
+    toasts.show("This browser wouldn’t copy it. Use the address bar instead.", kind: :warning)
   }
 }
 

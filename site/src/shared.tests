@@ -28,3 +28,25 @@ test "a roof with no route isn't offered, and nor is a torn link" {
   tab.click("Back to the story")
   expect tab.texts(css("h2")) == ["Night 1 The Gatehouse"] and tab.count(css(".chart")) == 1
 }
+
+test "after a linked roof comes another, in the same light" {
+  tab = open_tab("/?roof=5__&light=dark")
+  tab.key_down("right")
+  tab.key_down("up")
+  wait(7s)
+  tab.click("Another roof")
+  wait(1s)
+  expect tab.address().ends_with("&light=dark") and not tab.address().contains("5__")
+  expect player.pen(tab) == (0, 0) and tab.count(css(".ending")) == 0
+}
+
+test "a linked roof can be passed on, or taken to the workshop" {
+  tab = open_tab("/?roof=4_9x40.16x16_&light=dark")
+  tab.click("Copy its link")
+  copied = tab.copied() else ""
+  expect copied.starts_with("http") and copied.ends_with("/?roof=4_9x40.16x16_&light=dark")
+  tab.click("rebuild it")
+  expect tab.count(css(".handle")) == 2
+    and tab.value("Slack") == "4"
+    and tab.value("Light") == "dark"
+}

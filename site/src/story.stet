@@ -2,6 +2,7 @@
 import icons { Icon }
 import ./addresses
 import ./book { Heading }
+import ./new_roof { NewRoofButton }
 import ./play { Play }
 import ./progress
 import ./rules/nights { Night }
@@ -16,13 +17,15 @@ pub view Story(night: Night) {
     on.escape={progress.record(night.number, value)}
   >
     view heading() {
-      <Heading label="Night {night.number}" title={night.name} line={night.story}/>
+      <Heading label="Night {night.number}" title={night.name}>{night.story}</Heading>
     }
     view onward() {
       if nights.after(night.number) is some(next) {
         <a class="button primary" href={addresses.of_night(next)} autofocus>
           "Next night" <Icon name={icons.arrow_right}/>
         </a>
+      } else {
+        <NewRoofButton light={:lantern}/>
       }
     }
   </Play>

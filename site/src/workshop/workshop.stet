@@ -28,11 +28,9 @@ pub view Workshop(first_plan: Plan, first_light: Light) {
   }
 
   <Book is_building={true}>
-    <Heading
-      label="Workshop"
-      title="Build a Roof"
-      line="Drag the corners of the roof, and watch its maze change."
-    />
+    <Heading label="Workshop" title="Build a Roof">
+      "Drag the corners and watch the maze change. Then climb it, and send it on."
+    </Heading>
     <div class="figures">
       <p class="verdict" class.refused={@route is none} role="status">
         if @route is none {
