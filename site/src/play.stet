@@ -14,6 +14,7 @@ import ./rules/plan { Plan }
 import ./rules/roof { summit }
 import ./rules/route { CheckedRoof }
 import ./scene/scene { Scene }
+import ./soundtrack { Soundtrack }
 
 type Command = undo | redo | start_over | ask_owl
 
@@ -94,6 +95,7 @@ pub view Play(
     <div class="square"><Chart plan={plan} light={light} attempt={edit @attempt}/></div>
     <p class="caption" role="status">{narration.describe(@attempt, light)}</p>
     <Tools attempt={@attempt} on.run={run(value)}/>
+    <Soundtrack roof={checked.roof} point={@pose.point} tugs={@tugs}/>
   </Book>
 }
 

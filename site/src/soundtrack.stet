@@ -1,0 +1,27 @@
+// Plays the sounds of a climb, and draws nothing.
+import ./rules/roof { Point, Roof, foot, start, summit }
+import ./sound
+
+const rung_height = 5 * foot
+
+pub view Soundtrack(roof: Roof, point: Point, tugs: Int) {
+  live rung = roof.positions(point).0.height / rung_height
+
+  task footsteps {
+    restart on @rung
+
+    if point != start { sound.footstep(@rung) }
+  }
+
+  task twangs {
+    restart on tugs
+
+    if tugs > 0 { sound.twang() }
+  }
+
+  task finale {
+    run while point == summit
+
+    sound.fanfare()
+  }
+}
