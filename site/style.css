@@ -65,6 +65,10 @@
 .caption { grid-area: caption; min-height: 2.7em; margin: 0; line-height: 1.35; text-align: center; text-wrap: balance }
 .tools { grid-area: tools; display: flex; flex-wrap: wrap; gap: 0.5rem; justify-content: center; align-content: start }
 
+@media (orientation: landscape) and (max-height: 740px), (760px < width < 1100px) {
+  :root { font-size: 87.5%; --font-size: 15px }
+}
+
 @media (max-width: 760px) and (orientation: portrait) {
   .book { padding-inline: 0.6rem }
   .book :is(button, .button):not(.link, .icon) { padding-inline: 0.55rem; font-size: 0.9rem }
@@ -74,6 +78,7 @@
   .spread { grid-template: "heading" "picture" "caption" "square" "figures" "tools" / minmax(0, 1fr); gap: 0.3rem; padding-top: 0.3rem }
   .figures { padding-inline: 0 }
   .tools { gap: 0.3rem }
+  .tools svg { display: none }
 
   /* The castle gives up room, so that it can be seen while a finger is on the chart. */
   .picture:not(.editable) .scene { max-width: max(15rem, 33svh); margin: auto }

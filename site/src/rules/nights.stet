@@ -23,7 +23,7 @@ const written: List<Night> = [
   Night {
     number: 1,
     name: "The Gatehouse",
-    story: "Pip went out by the west window, and Bruno by the east. They had one rope between them.",
+    story: "Pip broke out in the west and Bruno in the east, with one rope between them.",
     light: :moon,
     plan: Plan([(17, 40), (29, 14)], [(22, 16)], 7),
   },
@@ -64,7 +64,7 @@ const written: List<Night> = [
     name: "The Old Gutter",
     story: "“We’ve been down here already,” said Bruno. “I know,” said Pip.",
     light: :lantern,
-    plan: Plan([(11, 28), (24, -6)], [(7, -3), (22, 48), (33, 24)], 5),
+    plan: Plan([(7, 33), (14, 13), (22, 46), (33, -6)], [(6, -3), (19, 34), (29, 12)], 5),
   },
   Night {
     number: 7,
@@ -83,8 +83,8 @@ const written: List<Night> = [
     story: "Nobody knew who had built it, but they had clearly hated climbers.",
     light: :lantern,
     plan: Plan(
-      [(7, 28), (13, 8), (21, 43), (28, 18), (36, 54), (42, 36)],
-      [(9, 36), (17, 14), (27, 49), (36, 3)],
+      [(7, 28), (13, 8), (21, 43), (28, 18), (36, 56), (42, 36)],
+      [(9, 36), (17, 14), (27, 49), (36, 1)],
       5,
     ),
   },

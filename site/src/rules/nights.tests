@@ -1,5 +1,6 @@
+import ./attempt { Attempt }
 import ./roof { Roof }
-import ./samples { at, built, moat, plain }
+import ./samples { at, built, checked, moat, plain }
 
 expect offered.map(night => night.number) == [1, 2, 3, 4, 5, 6, 7, 8, 9, 10, 11, 12]
 expect offered.map(night => Int(night.light)) == [0, 0, 0, 0, 1, 1, 1, 1, 2, 2, 2, 2]
@@ -24,4 +25,17 @@ fn has_forward_route(roof: Roof) -> Bool {
 test "every night forces a retreat" {
   expect has_forward_route(built(plain))
   expect offered.filter(night => has_forward_route(built(night.plan))).is_empty()
+}
+
+test "a shaky hand can earn three stars on every night" {
+  for night in offered {
+    roof = checked(night.plan)
+    var attempt = Attempt(roof)
+    for i in 0..roof.route.size by 5 {
+      point = roof.route[i]
+      attempt.pull_toward(point.shifted(i % 13 - 6, i % 11 - 5) else point)
+    }
+
+    expect (night.number, attempt.stars()) == (night.number, 3)
+  }
 }
