@@ -40,3 +40,12 @@ test "two arrows move both climbers, until they're let go" {
   wait(1s)
   expect 30 <= stopped.1 <= 40 and stopped.0 == stopped.1 + 1 and pen(tab) == stopped
 }
+
+test "Command lets go of the arrows" {
+  tab = open_tab("/")
+  tab.key_down("up")
+  tab.press("meta+k")
+  stopped = pen(tab)
+  wait(1s)
+  expect pen(tab) == stopped and stopped.1 < 60
+}

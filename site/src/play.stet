@@ -64,6 +64,9 @@ pub view Play(
 
   fn press(event: KeyEvent) {
     if @listener.press(event, commands) is some(command) { run(command) }
+
+    // A Mac doesn't report keys that are let go while Command is down.
+    if event.meta { @arrows = Arrows() }
     if not is_arrow(event) { return }
     event.prevent_default()
     if event.repeat { return }

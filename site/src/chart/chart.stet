@@ -32,6 +32,11 @@ pub view Chart(plan: Plan, light: Light, edit attempt: Attempt) {
     if @grip?.pointer == event.id { @grip = none }
   }
 
+  // A menu would swallow the release, and the pen would go on following the pointer.
+  fn hold_back_menu(event: PointerEvent) {
+    if @grip is not none { event.prevent_default() }
+  }
+
   <svg
     class="chart"
     class.drawable={not @attempt.is_over()}
@@ -42,6 +47,7 @@ pub view Chart(plan: Plan, light: Light, edit attempt: Attempt) {
     on.pointermove={follow(event)}
     on.pointerup={release(event)}
     on.pointercancel={release(event)}
+    on.contextmenu={hold_back_menu(event)}
   >
     <rect class="fog" width={size} height={size}/>
     match if @attempt.is_over() { Light.moon } else { light } {

@@ -64,7 +64,7 @@ pub fn Attempt.nudge(edit self, heading: (Int, Int)) {
   if target == from { return }
   @draw(climb => climb.slide_toward(target))
   @refused_nudges = if @climb.tip() == from { @refused_nudges + 1 } else { 0 }
-  if @refused_nudges == nudges_to_tug { @tug() }
+  if @refused_nudges >= nudges_to_tug { @tug() }
 }
 
 fn Attempt.tug(edit self) {

@@ -50,3 +50,11 @@ test "the owl leads to the summit from wherever a player has wandered" (targets:
 
   expect attempt.is_over() and attempt.tugs.size == tugs
 }
+
+test "a key that leans on a second edge tugs again, though a pointer took the pen there" {
+  var attempt = Attempt(checked(plain))
+  for _ in 0..100 { attempt.nudge((1, 0)) }
+  attempt.pull_toward(at(140, 100))
+  for _ in 0..100 { attempt.nudge((1, 0)) }
+  expect attempt.tugs == [at(40, 0), at(140, 100)]
+}

@@ -36,6 +36,7 @@ pub view Editor(edit plan: Plan, light: Light) {
       on.pointermove={follow(event)}
       on.pointerup={@grip = none}
       on.pointercancel={@grip = none}
+      on.contextmenu={if @grip is not none { event.prevent_default() }}
     >
       <g transform="translate({skyline.mooring.pair()})"><Balloon is_boarded={false}/></g>
       for wing in Wing.all {
