@@ -123,7 +123,17 @@ pub fn Attempt.redo(edit self) {
   @begin_stroke()
 }
 
-pub fn Attempt.pose(self) -> Pose { Pose(@playback.acted(@climb.line)) }
+pub fn Attempt.pose(self) -> Pose {
+  // The climbers are never shown off the line, or further apart than the rope allows.
+  spec roof = @climb.checked.roof
+  spec west = roof.west.footholds[result.point.across]
+  spec east = roof.east.footholds[result.point.up]
+  claim @climb.line.has(result.point) and (west.height - east.height).abs() <= roof.slack
+  claim @is_acting() or @climb.line.last() == result.point
+
+  Pose(@playback.acted(@climb.line))
+}
+
 pub fn Attempt.is_acting(self) -> Bool { @playback.is_behind(@climb.line) }
 pub fn Attempt.act(edit self, seconds: F64) { @playback.advance(@climb.line, seconds) }
 pub fn Attempt.replay(edit self) { @playback = Playback.replay() }

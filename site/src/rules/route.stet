@@ -4,7 +4,7 @@ import ./roof { Point, Roof, start, summit }
 import ./search
 
 // Whether a line begins at the start and takes only steps that the rope allows.
-pub fn is_legal(roof: Roof, line: [Point]) -> Bool {
+fn is_legal(roof: Roof, line: [Point]) -> Bool {
   line.first() == start and every i in 1..line.size { roof.allows_step(line[i - 1], line[i]) }
 }
 
@@ -14,6 +14,8 @@ pub type CheckedRoof { pub readonly roof: Roof, pub readonly route: List<Point> 
   claim every i in 1..@route.size { @roof.allows_step(@route[i - 1], @route[i]) }
 
 pub fn check(take roof: Roof) -> CheckedRoof? {
+  claim if result is some(checked) { identical(checked.roof, roof) }
+
   route = try search.to_summit(roof, start)
   if not is_legal(roof, route) or route.last() != summit { return none }
   CheckedRoof { roof, route }
