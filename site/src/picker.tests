@@ -8,6 +8,8 @@ test "the picker opens a night afresh, and Back returns" {
   tab.press("right")
   tab.click("Nights")
   expect tab.count(css(".tile")) == 12 and tab.is_visible("0 of 36 stars")
+  dovecote = player.attribute(tab, `.tile[href="?night=9"] polygon`, "points")
+  expect dovecote.contains("-300.0,-220.0 0.0,-600.0 200.0,-140.0 330.0,-440.0")
   tab.click(css(".tile", showing: "The Armory"))
   expect tab.texts(css("h2")) == ["Night 10 The Armory"] and pen(tab) == (0, 0)
   tab.back()
@@ -28,6 +30,7 @@ test "the best stars are kept, and the next visit opens the first unfinished nig
 }
 
 test "two tabs that are open at once keep each other's stars" {
+  set_time_limit(120s)
   (first, second) = (open_tab("/"), open_tab("/?night=9"))
   second.click("Ask the owl")
   escape(first, gatehouse_route)

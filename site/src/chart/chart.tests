@@ -35,6 +35,7 @@ test "the chart shows this roof's safe region, and each side on its own axis" {
   bands = polygons(attribute(tab, ".safe", "d"))
   expect bands.any(band => covers(band, Vector(170.0, 480.0 - 337.0)))
   expect not bands.any(band => covers(band, Vector(337.0, 480.0 - 170.0)))
+  expect attribute(tab, ".grid", "d") == "M170,0V480M282,0V480M480,0V480M0,315H480M0,0H480"
   expect attribute(tab, ".profile.west", "points").contains("170.0,504.8 282.0,519.4")
   expect attribute(tab, ".profile.east", "points").contains("-38.2,315.0")
 

@@ -58,3 +58,15 @@ test "a key that leans on a second edge tugs again, though a pointer took the pe
   for _ in 0..100 { attempt.nudge((1, 0)) }
   expect attempt.tugs == [at(40, 0), at(140, 100)]
 }
+
+test "it's the third tug that costs a star" {
+  (tugs, stars) = each((2, 3), (3, 2))
+  var attempt = Attempt(checked(plain))
+  for i in 1..=tugs {
+    attempt.pull_toward(at(i * 100, i * 100))
+    attempt.pull_toward(at(480, i * 100))
+  }
+
+  attempt.pull_toward(summit)
+  expect attempt.tugs.size == tugs and attempt.stars() == stars
+}

@@ -18,8 +18,9 @@ test "the climbers, the rope and the gauge follow the line" {
   wait(1s)
   expect position(tab, ".climber.west") == Vector(-449.0, -120.0)
   expect position(tab, ".climber.east") == Vector(280.0, -160.0)
-  rope = attribute(tab, ".rope", "d")
-  expect rope.starts_with("M-449.0,-158.0Q") and rope.ends_with(" 280.0,-198.0")
+
+  // Three sevenths of the slack is left, so the rope sags by 3/7 × 729 × 0.22 = 68.7.
+  expect attribute(tab, ".rope", "d") == "M-449.0,-158.0Q-84.5,-109.3 280.0,-198.0"
   expect number(attribute(tab, ".band", "y")) == -175.0
   expect number(attribute(tab, ".band", "height")) == 70.0
   expect tab.texts(css(".gauge")) == ["Bruno is 4.0 ft higher · 7 ft of slack"]
