@@ -22,6 +22,21 @@ test "a held arrow stops at the rope's limit, and tugs only if it stays held" {
   expect pen(tab) == (29, 0) and tab.count(css(".tug")) == 1
 }
 
+test "a key tugs after half a second against an edge, however often it was pressed before" {
+  tab = open_tab("/")
+  for _ in 0..29 { tab.press("right") }
+  for _ in 0..2 {
+    tab.key_down("right")
+    wait(470ms)
+    tab.key_up("right")
+  }
+
+  expect pen(tab) == (29, 0) and tab.count(css(".tug")) == 0
+  tab.key_down("right")
+  wait(530ms)
+  expect tab.count(css(".tug")) == 1
+}
+
 test "pushing at the chart's edge isn't a tug" {
   tab = open_tab("/")
   tab.key_down("left")

@@ -41,8 +41,12 @@ pub fn Attempt.new(take checked: CheckedRoof) -> Attempt { Attempt { climb: Clim
 
 pub fn Attempt.is_over(self) -> Bool { @climb.is_over() }
 
-// Undo takes back all that's drawn from here until the next stroke begins.
-pub fn Attempt.begin_stroke(edit self) { @is_new_stroke = true }
+// Undo takes back all that's drawn from here until the next stroke begins. A key that was held
+// against an edge before this isn't held against the new stroke.
+pub fn Attempt.begin_stroke(edit self) {
+  @is_new_stroke = true
+  @refused_nudges = 0
+}
 
 pub fn Attempt.pull_toward(edit self, target: Point) {
   @draw(climb => {

@@ -38,6 +38,43 @@ test "brushing the edge isn't a tug, and leaning on one place is only one" {
   expect attempt.tugs == [at(54, 14)]
 }
 
+test "a pull tugs at 15 steps past an edge, and not at 14" {
+  // The pen slides to (54, 14) for the first, and to (55, 15) for the second.
+  (target, tugs) = each((68, 0), (70, 1))
+  var attempt = Attempt(checked(plain))
+  attempt.pull_toward(at(target, 0))
+  expect attempt.tugs.size == tugs
+}
+
+test "a tug is counted again at 37 steps from the last, and not at 36" {
+  (apart, tugs) = each((36, 1), (37, 2))
+  var attempt = Attempt(checked(plain))
+  attempt.pull_toward(at(300, 0))
+  attempt.pull_toward(at(40 + apart, apart))
+  attempt.pull_toward(at(300, apart))
+  expect attempt.climb.tip() == at(40 + apart, apart) and attempt.tugs.size == tugs
+}
+
+test "a held key tugs at its 45th refused step in a row" {
+  var attempt = Attempt(checked(plain))
+  for _ in 0..40 + 44 { attempt.nudge((1, 0)) }
+  attempt.nudge((0, 1))
+  for _ in 0..1 + 44 { attempt.nudge((1, 0)) }
+  expect attempt.tugs.is_empty()
+  attempt.nudge((1, 0))
+  expect attempt.tugs == [at(41, 1)]
+}
+
+test "one tap isn't a tug, though a key was held against another edge earlier" {
+  var attempt = Attempt(checked(plain))
+  for _ in 0..100 { attempt.nudge((1, 0)) }
+  attempt.begin_stroke()
+  attempt.pull_toward(at(140, 100))
+  attempt.begin_stroke()
+  attempt.nudge((1, 0))
+  expect attempt.tugs == [at(40, 0)]
+}
+
 test "the owl leads to the summit from wherever a player has wandered" (targets: List<Point>) {
   set_time_limit(120s)
   var attempt = Attempt(checked(bump))
