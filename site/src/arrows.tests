@@ -64,3 +64,14 @@ test "Command lets go of the arrows" {
   wait(1s)
   expect pen(tab) == stopped and stopped.1 < 60
 }
+
+test "the arrows are let go each time that the window loses the focus" {
+  tab = open_tab("/")
+  for (key, stopped) in [("up", (0, 1)), ("right", (1, 1))] {
+    tab.key_down(key)
+    tab.hide()
+    tab.show()
+    wait(1s)
+    expect pen(tab) == stopped
+  }
+}

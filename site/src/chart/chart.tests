@@ -2,7 +2,7 @@
 // Bruno's end at steps 165 and 480, at 16 and 60 ft. The rope has 7 ft of slack.
 import test_tabs { css, open_tab, wait }
 import ../player { attribute, pen, point, stroke }
-import ../reading { covers, polygons }
+import ../reading { covers, number, polygons }
 
 with test_tabs
 
@@ -72,4 +72,43 @@ test "a lantern shows the safe region only along the line, and the dark doesn't 
   expect attribute(tab, ".lamplight:first-child", "points") == "0.0,480.0 0.0,480.0 1.0,480.0"
   tab.visit("/?night=9")
   expect tab.count(css(".safe")) == 0
+}
+
+test "a lantern lights 50 steps either side of the line, and goes out where it's undone" {
+  tab = open_tab("/?roof=5__&light=lantern")
+  stroke(tab, [(100, 100)])
+  stroke(tab, [(200, 180)])
+  tab.click("Ask the owl")
+  tab.click("Undo")
+
+  // Each stroke of the mask lets the maze show for half its width from the line.
+  widths = List.filled_by(tab.count(css("mask *")), i => {
+    lamp = "mask > polyline:nth-child({i + 1})"
+    expect attribute(tab, lamp, "points") == "0.0,480.0 0.0,480.0 100.0,380.0"
+    number(attribute(tab, lamp, "stroke-width"))
+  })
+
+  expect widths.max() == 100.0 and attribute(tab, "mask", "id") == "lamplight"
+  expect tab.count(css(".safe")) == 1 and tab.count(css(`[mask="url(#lamplight)"] .safe`)) == 1
+}
+
+test "each night has its own light, and neither a tug nor the owl lifts it" {
+  set_time_limit(120s)
+  tab = open_tab("/")
+  for night in 1..=12 {
+    tab.visit("/?night={night}")
+    stroke(tab, [(480, 0)])
+    tab.click("Ask the owl")
+    expect tab.count(css(".tug")) == 1 and tab.count(css(".hint")) == 1
+    expect tab.count(css(".safe")) == Int(night <= 8)
+    expect tab.count(css("[mask] .safe")) == Int(5 <= night <= 8)
+  }
+}
+
+test "an escape by lantern reveals the whole safe region, and Start over hides it again" {
+  tab = open_tab("/?roof=5__&light=lantern")
+  player.escape(tab, [(480, 480)])
+  expect tab.count(css(".safe")) == 1 and tab.count(css("[mask] .safe")) == 0
+  tab.click("Start over")
+  expect tab.count(css(".safe")) == 1 and tab.count(css("[mask] .safe")) == 1
 }
