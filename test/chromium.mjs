@@ -1,0 +1,145 @@
+#!/usr/bin/env node
+// Drives the built site in Chromium, for two things that a page test can't see: whether a menu was
+// held back, and which pixels the lantern lights.
+import assert from "node:assert/strict";
+import { spawn } from "node:child_process";
+import { once } from "node:events";
+import { mkdtempSync, readFile, rmSync } from "node:fs";
+import { createServer } from "node:http";
+import { tmpdir } from "node:os";
+import { extname, join } from "node:path";
+import { setTimeout as sleep } from "node:timers/promises";
+
+const types = { ".html": "text/html", ".css": "text/css", ".js": "text/javascript" };
+const server = createServer((request, response) => {
+  const path = request.url.split("?")[0].replace(/\/$/, "/index.html");
+  readFile(join(process.env.SITE, path), (error, body) => {
+    response.writeHead(error ? 404 : 200, { "content-type": types[extname(path)] ?? "" }).end(body);
+  });
+}).listen(0, "127.0.0.1");
+
+// Chromium keeps its own sandbox unless stet has been told to go without it too.
+const profile = mkdtempSync(join(tmpdir(), "chromium-"));
+const chromium = spawn(
+  process.env.CHROME_PATH ?? "chromium",
+  ["--headless", "--remote-debugging-pipe", "--window-size=1280,900", `--user-data-dir=${profile}`]
+    .concat(process.env.STET_NO_BROWSER_SANDBOX === "1" ? ["--no-sandbox"] : []),
+  { stdio: ["ignore", "ignore", "ignore", "pipe", "pipe"], timeout: 120_000 },
+);
+const exited = once(chromium, "exit");
+
+// The DevTools protocol, in which each message is JSON and ends with a zero byte.
+const replies = new Map();
+let unread = "", session;
+chromium.stdio[4].setEncoding("utf8").on("data", text => {
+  const messages = (unread + text).split("\0");
+  unread = messages.pop();
+  for (const message of messages.map(JSON.parse)) replies.get(message.id)?.(message);
+});
+
+async function send(method, params = {}) {
+  const id = replies.size + 1;
+  const reply = new Promise(resolve => replies.set(id, resolve));
+  chromium.stdio[3].write(JSON.stringify({ id, method, params, sessionId: session }) + "\0");
+  const { result, error } = await Promise.race([reply, exited.then(() => ({ error: "it quit" }))]);
+  assert(!error, `${method}: ${JSON.stringify(error)}`);
+  return result;
+}
+
+async function inPage(action, ...values) {
+  const expression = `(${action})(...${JSON.stringify(values)})`;
+  const reply = await send("Runtime.evaluate", { expression, awaitPromise: true, returnByValue: true });
+  assert(!reply.exceptionDetails, JSON.stringify(reply.exceptionDetails));
+  return reply.result.value;
+}
+
+async function waitFor(selector) {
+  for (let tries = 0; !(await inPage(it => !!document.querySelector(it), selector)); tries++) {
+    assert(tries < 600, `${selector} never appeared`);
+    await sleep(50);
+  }
+}
+
+async function open(query, selector) {
+  await send("Page.navigate", { url: `http://127.0.0.1:${server.address().port}/${query}` });
+  await waitFor(selector);
+}
+
+// `x` and `y` are in the viewBox of the <svg> that the selector names.
+async function mouse(type, button, buttons, [selector, x, y]) {
+  const place = await inPage((selector, x, y) => {
+    return new DOMPoint(x, y).matrixTransform(document.querySelector(selector).getScreenCTM()).toJSON();
+  }, selector, x, y);
+  await send("Input.dispatchMouseEvent", { type, button, buttons, clickCount: 1, x: place.x, y: place.y });
+}
+
+// Clicks the right button, while the left is down (1) or up (0).
+async function isMenuHeldBack(place, left) {
+  await inPage(() => {
+    window.menu = new Promise(resolve => addEventListener("contextmenu", event => {
+      resolve(event.defaultPrevented);
+      event.preventDefault();
+    }, { once: true }));
+  });
+  await mouse("mousePressed", "right", left + 2, place);
+  await mouse("mouseReleased", "right", left, place);
+  return inPage(() => window.menu);
+}
+
+async function checkMenu(query, place) {
+  await open(query, place[0]);
+  await mouse("mousePressed", "left", 1, place);
+  assert.equal(await isMenuHeldBack(place, 1), true, `a menu opened during a drag in ${place[0]}`);
+  await mouse("mouseReleased", "left", 0, place);
+  assert.equal(await isMenuHeldBack(place, 0), false, `no menu opens after a drag in ${place[0]}`);
+}
+
+// Draws a line from the start to (100, 100), and returns how many steps from it the safe region can
+// be seen. A pixel shows the region if it changes when the region is taken away.
+async function reachOf(light) {
+  await open(`?roof=9__&light=${light}`, ".chart .pen");
+  await mouse("mousePressed", "left", 1, [".chart", 100, 380]);
+  await mouse("mouseReleased", "left", 0, [".chart", 100, 380]);
+  await waitFor(`.marker.west[transform^="translate(100.0,"]`);
+  const before = (await send("Page.captureScreenshot")).data;
+  await inPage(() => document.querySelectorAll(".safe").forEach(region => region.remove()));
+  const after = (await send("Page.captureScreenshot")).data;
+  return inPage(async pictures => {
+    const [shown, bare] = await Promise.all(pictures.map(async base64 => {
+      const png = Uint8Array.from(atob(base64), letter => letter.charCodeAt(0));
+      const picture = await createImageBitmap(new Blob([png]));
+      const canvas = new OffscreenCanvas(picture.width, picture.height).getContext("2d");
+      canvas.drawImage(picture, 0, 0);
+      return canvas.getImageData(0, 0, picture.width, picture.height);
+    }));
+
+    // In red, the paper and the fog are over 200 apart. The frame and the margins are left out.
+    const toChart = document.querySelector(".chart").getScreenCTM().inverse();
+    let reach = 0;
+    for (let i = 0; i < shown.width * shown.height; i++) {
+      if (Math.abs(shown.data[4 * i] - bare.data[4 * i]) < 8) continue;
+      const pixel = new DOMPoint(i % shown.width + 0.5, Math.floor(i / shown.width) + 0.5);
+      const { x, y } = pixel.matrixTransform(toChart);
+      if (x < 5 || x > 475 || y < 5 || y > 475) continue;
+      const nearest = Math.min((x + 480 - y) / 2, 100);
+      reach = Math.max(reach, Math.hypot(x - nearest, 480 - y - nearest));
+    }
+
+    return reach;
+  }, [before, after]);
+}
+
+try {
+  const { targetId } = await send("Target.createTarget", { url: "about:blank" });
+  session = (await send("Target.attachToTarget", { targetId, flatten: true })).sessionId;
+  await checkMenu("?night=1", [".chart", 20, 440]);
+  await checkMenu("?build=5__20x30", [".editor", 300, -300]);
+  const [lantern, moon] = [await reachOf("lantern"), await reachOf("moon")];
+  assert(Math.abs(lantern - 50) < 1, `the lantern reaches ${lantern} steps`);
+  assert(moon > 500, `the moon reaches only ${moon} steps`);
+} finally {
+  chromium.kill();
+  await exited;
+  server.close();
+  rmSync(profile, { recursive: true, force: true, maxRetries: 5 });
+}
