@@ -46,18 +46,26 @@ pub fn with_ends(corners: [Corner]) -> List<Corner> {
 // A straight part of a side, and the footholds on which it begins and ends.
 pub data Slope { from: Corner, to: Corner, first: Int, last: Int }
 
-// Shares the footholds out by length, so that progress is the distance climbed. Every corner gets
-// a foothold, so no peak can hide in the middle of a step.
+// Shares the footholds out by length, so that progress is the distance climbed. Even the shortest
+// slope gets a step, so every corner has a foothold, and no peak can hide in the middle of a step.
 pub fn slopes(corners: [Corner]) -> List<Slope> {
+  require corners.size <= max_corners
+
   all = with_ends(corners)
   var climbed: List<F64> = [0.0]
   for i in 1..all.size { climbed.push(climbed[i - 1] + distance(all[i - 1], all[i])) }
 
   stride = climbed[all.size - 1] / F64(last_foothold)
-  footholds = climbed.map(length => (length / stride).round().to_int_clamped(0, last_foothold))
-  List.filled_by(all.size - 1, i => {
-    Slope { from: all[i], to: all[i + 1], first: footholds[i], last: footholds[i + 1] }
-  })
+  var found = List<Slope>(), first = 0
+  for i in 1..all.size {
+    slopes_left = all.size - 1 - i
+    share = (climbed[i] / stride).round().to_int_clamped(first + 1, last_foothold - slopes_left)
+    last = if slopes_left == 0 { last_foothold } else { share }
+    found.push(Slope { from: all[i - 1], to: all[i], first, last })
+    first = last
+  }
+
+  found
 }
 
 fn distance(a: Corner, b: Corner) -> F64 {

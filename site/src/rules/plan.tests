@@ -24,6 +24,15 @@ test "the shortest ledge on the most jagged side still builds" {
   expect Plan { west, east: [], slack: 2 }.build() is not none
 }
 
+test "a one-foot slope on a jagged side has its own footholds, so its peak counts" {
+  var west =
+    List.filled_by(10, i => Corner { inward: i + 1, height: if i % 2 == 0 { 62 } else { -8 } })
+  west[1].height = each(-8..20)
+  west.extend([Corner { inward: 11, height: 69 }, Corner { inward: 12, height: 70 }])
+  expect slopes(west).all(slope => slope.first < slope.last)
+  expect built(Plan { west, east: [], slack: 2 }).west.footholds.any(spot => spot.height == 70_000)
+}
+
 test "a malformed plan doesn't build" {
   expect Plan([(20, 10), (10, 30)], [], 5).build() is none
   expect Plan([], [(20, 10), (20, 10)], 5).build() is none
