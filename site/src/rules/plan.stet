@@ -1,5 +1,5 @@
 // A plan is a roof as a person would describe it: a few corners on each side, in whole feet.
-import ./roof { Roof, Side, Spot, foot, last_foothold }
+import ./roof { Roof, Side, Spot, foot, goes_inward, last_foothold }
 import ./route { CheckedRoof }
 
 pub const side_width = 50
@@ -28,8 +28,52 @@ pub fn Plan.new(west: [(Inward, Height)], east: [(Inward, Height)], slack: Slack
   }
 }
 
+// A side's corners, with the start and the summit.
+spec fn outline(corners: [Corner]) -> [Corner] {
+  [Corner { inward: 0, height: 0 }] + corners + [Corner { inward: 50, height: 60 }]
+}
+
+spec fn is_in_order(corners: [Corner]) -> Bool {
+  all = outline(corners)
+  corners.size <= 12 and every i in 1..all.size { all[i - 1].inward < all[i].inward }
+}
+
+pub spec fn Plan.is_well_formed(self) -> Bool { is_in_order(@west) and is_in_order(@east) }
+
+spec fn is_at(spot: Spot, corner: Corner) -> Bool {
+  spot.inward == corner.inward * 1000 and spot.height == corner.height * 1000
+}
+
+// Whether a spot is on the straight line between two corners, to a thousandth of a foot each way.
+spec fn is_between(spot: Spot, from: Corner, to: Corner) -> Bool {
+  (run, rise) = (to.inward - from.inward, to.height - from.height)
+  (along, above) = (spot.inward - from.inward * 1000, spot.height - from.height * 1000)
+  0 <= along <= run * 1000 and (along * rise - above * run).abs() <= run + rise.abs()
+}
+
+// Every corner is a foothold, and every foothold is on a slope.
+spec fn follows(footholds: [Spot], corners: [Corner]) -> Bool {
+  all = outline(corners)
+  (every corner in all {
+    any spot in footholds { is_at(spot, corner) }
+  })
+    and every spot in footholds {
+      any i in 1..all.size { is_between(spot, all[i - 1], all[i]) }
+    }
+}
+
+// The pictures are drawn from a plan, and the rules use a roof. This says that they're the same.
+pub spec fn Plan.describes(self, roof: Roof) -> Bool {
+  follows(roof.west.footholds, @west)
+    and follows(roof.east.footholds, @east)
+    and roof.slack == @slack * 1000
+}
+
 // Returns none if a side has too many corners, or has one that's no further in than the last.
 pub fn Plan.build(self) -> Roof? {
+  claim (result is not none) == @is_well_formed()
+  claim if result is some(roof) { @describes(roof) }
+
   Roof { west: try build_side(@west), east: try build_side(@east), slack: @slack * foot }
 }
 
@@ -37,6 +81,8 @@ pub fn Plan.build(self) -> Roof? {
 pub fn Plan.checked(self) -> CheckedRoof? { route.check(try @build()) }
 
 pub fn with_ends(corners: [Corner]) -> List<Corner> {
+  claim result == outline(corners)
+
   var all: List<Corner> = [Corner { inward: 0, height: 0 }]
   all.extend(corners)
   all.push(Corner { inward: side_width, height: summit_height })
@@ -50,6 +96,14 @@ pub data Slope { from: Corner, to: Corner, first: Int, last: Int }
 // slope gets a step, so every corner has a foothold, and no peak can hide in the middle of a step.
 pub fn slopes(corners: [Corner]) -> List<Slope> {
   require corners.size <= max_corners
+  claim result.size == corners.size + 1
+  claim result[0].first == 0 and result[corners.size].last == last_foothold
+  claim every i in 1..result.size { result[i].first == result[i - 1].last }
+  claim every i, slope in result {
+    slope.from == outline(corners)[i]
+      and slope.to == outline(corners)[i + 1]
+      and 0 <= slope.first < slope.last <= last_foothold
+  }
 
   all = with_ends(corners)
   var climbed: List<F64> = [0.0]
@@ -73,23 +127,75 @@ fn distance(a: Corner, b: Corner) -> F64 {
 }
 
 fn build_side(corners: [Corner]) -> Side? {
+  claim (result is not none) == is_in_order(corners)
+  claim if result is some(side) { follows(side.footholds, corners) }
+
   if corners.size > max_corners { return none }
 
+  spec all = outline(corners)
   var footholds: List<Spot> = [Spot { inward: 0, height: 0 }]
-  for slope in slopes(corners) {
-    if slope.to.inward <= slope.from.inward { return none }
-    steps = slope.last - slope.first
-    for step in 1..=steps {
-      footholds.push(Spot {
-        inward: partway(slope.from.inward, slope.to.inward, step, steps),
-        height: partway(slope.from.height, slope.to.height, step, steps),
-      })
+  shares = slopes(corners)
+  prove is_between(footholds[0], all[0], all[1])
+  for done, slope in shares {
+    invariant footholds.size == 1 + if done == 0 { 0 } else { shares[done - 1].last }
+    invariant is_at(footholds[footholds.size - 1], all[done]) and goes_inward(footholds)
+    invariant every i in 1..=done { all[i - 1].inward < all[i].inward }
+    invariant is_at(footholds[0], all[0])
+    invariant every i in 0..done {
+      shares[i].last < footholds.size and is_at(footholds[shares[i].last], all[i + 1])
     }
+
+    invariant every spot in footholds {
+      any i in 1..all.size { is_between(spot, all[i - 1], all[i]) }
+    }
+
+    if slope.to.inward <= slope.from.inward { return none }
+    footholds.extend(footholds_on(slope))
   }
 
+  prove every i in 1..all.size { is_at(footholds[shares[i - 1].last], all[i]) }
   Side.from(footholds)
+}
+
+// A slope's first foothold is left out, since that's the last of the slope before.
+fn footholds_on(slope: Slope) -> List<Spot> {
+  require slope.from.inward < slope.to.inward and 0 <= slope.first < slope.last <= last_foothold
+  claim result.size == slope.last - slope.first and goes_inward(result)
+  claim result[0].inward > slope.from.inward * foot and is_at(result[result.size - 1], slope.to)
+  claim every spot in result { is_between(spot, slope.from, slope.to) }
+
+  steps = slope.last - slope.first
+  List.filled_by(steps, i => spot_on(slope.from, slope.to, i + 1, steps))
+}
+
+fn spot_on(from: Corner, to: Corner, step: Int, steps: Int) -> Spot {
+  require from.inward < to.inward and 0 < step <= steps <= last_foothold
+  claim is_between(result, from, to)
+
+  proof rounding_stays_near(to.inward - from.inward, to.height - from.height, step, steps)
+  Spot {
+    inward: partway(from.inward, to.inward, step, steps),
+    height: partway(from.height, to.height, step, steps),
+  }
 }
 
 fn partway(from_feet: Int, to_feet: Int, step: Int, steps: Int) -> Int {
   from_feet * foot + (to_feet - from_feet) * foot * step / steps
+}
+
+// Each coordinate is rounded by less than a unit, which bounds how far a spot is from its slope.
+proof fn rounding_stays_near(run: Int, rise: Int, step: Int, steps: Int) {
+  require run > 0 and steps > 0 and step > 0
+
+  spec along = run * 1000 * step / steps
+  spec above = rise * 1000 * step / steps
+  claim (along * rise - above * run).abs() <= run + rise.abs()
+
+  lost_along = run * 1000 * step - along * steps
+  lost_above = rise * 1000 * step - above * steps
+  prove 0 <= lost_along < steps and -steps < lost_above < steps
+  prove (along * rise - above * run) * steps == lost_above * run - lost_along * rise
+  prove (lost_above * run).abs() <= steps * run
+  prove (lost_along * rise).abs() <= steps * rise.abs()
+  prove (along * rise - above * run).abs() * steps <= (run + rise.abs()) * steps
 }

@@ -24,8 +24,16 @@ pub type Side { pub readonly footholds: List<Spot> }
     every earlier in 0..later { @footholds[earlier].inward < @footholds[later].inward }
   }
 
+pub spec fn goes_inward(spots: [Spot]) -> Bool {
+  every i in 1..spots.size { spots[i - 1].inward < spots[i].inward }
+}
+
 // Returns none unless there's a foothold for each Progress, and each is further in than the last.
 pub fn Side.from(take footholds: List<Spot>) -> Side? {
+  claim (result is not none)
+    == (old footholds.size == last_foothold + 1 and goes_inward(old footholds))
+  claim if result is some(side) { side.footholds == old footholds }
+
   if footholds.size != last_foothold + 1 { return none }
   for i in 1..footholds.size {
     if footholds[i - 1].inward >= footholds[i].inward { return none }
