@@ -10,7 +10,6 @@ import ./gauge { Gauge, Tugs }
 import ./narration
 import ./rules/attempt { Attempt, Stars }
 import ./rules/nights { Light }
-import ./rules/plan { Plan }
 import ./rules/roof { summit }
 import ./rules/route { CheckedRoof }
 import ./scene/scene { Scene }
@@ -24,7 +23,6 @@ const commands = [
 ]
 
 pub view Play(
-  plan: Plan,
   light: Light,
   checked: CheckedRoof,
   heading: view(),
@@ -34,6 +32,9 @@ pub view Play(
   var attempt = Attempt(checked)
   var arrows = Arrows()
   var listener = shortcuts.Listener()
+
+  // All that's shown comes from the attempt, so it can't be of some other roof.
+  live climbed = @attempt.climb.checked
   live pose = @attempt.pose()
   live tugs = @attempt.tugs.size
 
@@ -88,17 +89,19 @@ pub view Play(
 
   <Book on.keydown={press(event)} on.keyup={@arrows.release(event.key)}>
     heading()
-    <div class="figures"><Gauge roof={checked.roof} point={@pose.point}/><Tugs count={@tugs}/></div>
+    <div class="figures">
+      <Gauge roof={@climbed.roof} point={@pose.point}/><Tugs count={@tugs}/>
+    </div>
     <div class="picture">
-      <Scene plan={plan} light={light} roof={checked.roof} pose={@pose} tugs={@tugs}/>
+      <Scene checked={@climbed} light={light} pose={@pose} tugs={@tugs}/>
       if @pose.point == summit {
         <Ending attempt={@attempt} on.replay={@attempt.replay()}>onward()</Ending>
       }
     </div>
-    <div class="square"><Chart plan={plan} light={light} attempt={edit @attempt}/></div>
+    <div class="square"><Chart light={light} attempt={edit @attempt}/></div>
     <p class="caption" role="status">{narration.describe(@attempt, light)}</p>
     <Tools attempt={@attempt} on.run={run(value)}/>
-    <Soundtrack roof={checked.roof} point={@pose.point} tugs={@tugs}/>
+    <Soundtrack roof={@climbed.roof} point={@pose.point} tugs={@tugs}/>
   </Book>
 }
 

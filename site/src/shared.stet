@@ -12,7 +12,7 @@ pub view Shared(plan: Plan, light: Light) {
   live checked = plan.checked()
 
   if @checked is some(roof) {
-    <Play plan={plan} light={light} checked={roof} on.escape={}>
+    <Play light={light} checked={roof} on.escape={}>
       view heading() {
         <Heading label={light.title} title="An Uncharted Roof">
           "It’s on no map. "

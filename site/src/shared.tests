@@ -50,3 +50,19 @@ test "a linked roof can be passed on, or taken to the workshop" {
     and tab.value("Slack") == "4"
     and tab.value("Light") == "dark"
 }
+
+test "going back from one linked roof to another changes the rope's rule with the picture" {
+  tab = open_tab("/?roof=2__")
+  tab.key_down("right")
+  tab.key_down("up")
+  wait(7s)
+  tab.key_up("right")
+  tab.key_up("up")
+  tab.click("Another roof")
+  expect tab.texts(css(".gauge")) == ["Dead level · 5 ft of slack"]
+  tab.back()
+  expect attribute(tab, ".ridge", "points") == "-500.0,0.0 0.0,-600.0 500.0,0.0"
+  tab.key_down("right")
+  wait(500ms)
+  expect player.pen(tab) == (16, 0)
+}

@@ -10,12 +10,7 @@ import ./rules/nights { Night }
 pub view Story(night: Night) {
   live checked = night.plan.checked() else panic("a night was offered without a route")
 
-  <Play
-    plan={night.plan}
-    light={night.light}
-    checked={@checked}
-    on.escape={progress.record(night.number, value)}
-  >
+  <Play light={night.light} checked={@checked} on.escape={progress.record(night.number, value)}>
     view heading() {
       <Heading label="Night {night.number}" title={night.name}>{night.story}</Heading>
     }

@@ -11,8 +11,9 @@ import ./region
 // The pointer that's drawing, and how far the pen was from it when it was picked up.
 data Grip { pointer: Int, offset: Vector }
 
-pub view Chart(plan: Plan, light: Light, edit attempt: Attempt) {
+pub view Chart(light: Light, edit attempt: Attempt) {
   var grip: Grip? = none
+  live plan = @attempt.climb.checked.plan
   live line = layout.polyline(@attempt.climb.line)
 
   fn press(event: PointerEvent) {
@@ -51,11 +52,11 @@ pub view Chart(plan: Plan, light: Light, edit attempt: Attempt) {
   >
     <rect class="fog" width={size} height={size}/>
     match if @attempt.is_over() { Light.moon } else { light } {
-      :moon => <Maze plan={plan}/>
-      :lantern => <Lamplit line={@line}><Maze plan={plan}/></Lamplit>
+      :moon => <Maze plan={@plan}/>
+      :lantern => <Lamplit line={@line}><Maze plan={@plan}/></Lamplit>
       :dark => {}
     }
-    <Axes plan={plan}/>
+    <Axes plan={@plan}/>
     <Guides roof={@attempt.climb.roof()} point={@attempt.pose().point}/>
     if not @attempt.is_over() and @attempt.hint.last() is some(perch) {
       <polyline class="hint" points={layout.polyline(@attempt.hint)}/>

@@ -2,7 +2,7 @@
 import extra/undo
 import ./climb { Climb }
 import ./playback { Playback, Pose }
-import ./roof { Point, last_foothold, summit }
+import ./roof { Point, last_foothold, start, summit }
 import ./route { CheckedRoof }
 import ./search
 
@@ -37,7 +37,12 @@ pub type Attempt {
   playback: Playback = Playback(),
 }
 
-pub fn Attempt.new(take checked: CheckedRoof) -> Attempt { Attempt { climb: Climb(checked) } }
+pub fn Attempt.new(take checked: CheckedRoof) -> Attempt {
+  claim identical(result.climb.checked, Frozen.of(old checked)) and result.climb.line == [start]
+  claim result.tugs.is_empty() and result.hint.is_empty()
+
+  Attempt { climb: Climb(checked) }
+}
 
 pub fn Attempt.is_over(self) -> Bool { @climb.is_over() }
 

@@ -8,6 +8,8 @@ pub type Climb { pub readonly checked: Frozen<CheckedRoof>, pub readonly line: L
   claim every i in 1..@line.size { @checked.roof.allows_step(@line[i - 1], @line[i]) }
 
 pub fn Climb.new(take checked: CheckedRoof) -> Climb {
+  claim identical(result.checked, Frozen.of(old checked)) and result.line == [start]
+
   Climb { checked: Frozen.of(checked), line: [start] }
 }
 

@@ -78,7 +78,11 @@ pub fn Plan.build(self) -> Roof? {
 }
 
 // Returns none if the plan is malformed, or its roof has no complete route.
-pub fn Plan.checked(self) -> CheckedRoof? { route.check(try @build()) }
+pub fn Plan.checked(self) -> CheckedRoof? {
+  claim if result is some(checked) { checked.plan == self }
+
+  route.check(self)
+}
 
 pub fn with_ends(corners: [Corner]) -> List<Corner> {
   claim result == outline(corners)

@@ -1,5 +1,6 @@
 // The check that a roof has a complete route. The search only proposes one, and the small proved
 // code here decides.
+import ./plan { Plan }
 import ./roof { Point, Roof, start, summit }
 import ./search
 
@@ -8,15 +9,22 @@ fn is_legal(roof: Roof, line: [Point]) -> Bool {
   line.first() == start and every i in 1..line.size { roof.allows_step(line[i - 1], line[i]) }
 }
 
-// Only a CheckedRoof can be climbed, and only `check` makes one.
-pub type CheckedRoof { pub readonly roof: Roof, pub readonly route: List<Point> }
+// Only a CheckedRoof can be climbed, and only `check` makes one. It keeps its plan, so that the
+// pictures can be drawn from the same value that's climbed.
+pub type CheckedRoof {
+  pub readonly plan: Plan,
+  pub readonly roof: Roof,
+  pub readonly route: List<Point>,
+}
+  claim @plan.describes(@roof)
   claim @route.first() == start and @route.last() == summit
   claim every i in 1..@route.size { @roof.allows_step(@route[i - 1], @route[i]) }
 
-pub fn check(take roof: Roof) -> CheckedRoof? {
-  claim if result is some(checked) { identical(checked.roof, roof) }
+pub fn check(plan: Plan) -> CheckedRoof? {
+  claim if result is some(checked) { checked.plan == plan }
 
+  roof = try plan.build()
   route = try search.to_summit(roof, start)
   if not is_legal(roof, route) or route.last() != summit { return none }
-  CheckedRoof { roof, route }
+  CheckedRoof { plan, roof, route }
 }

@@ -1,25 +1,25 @@
-import ./plan { Height, Plan, Slack }
+import ./plan { Height, Slack }
 import ./samples { built, bump, moat, plain, plan_of }
 
 test "two equal sides are climbed along the diagonal" {
-  checked = check(built(plain)) else panic("no route")
+  checked = check(plain) else panic("no route")
   expect checked.route.size == 481 and checked.route.all(point => point.across == point.up)
 }
 
 test "a bump on one side sends the other climber back" {
-  route = (check(built(bump)) else panic("no route")).route
+  route = (check(bump) else panic("no route")).route
   expect any i in 1..route.size { route[i].up < route[i - 1].up }
 }
 
 test "a gutter is refused until the rope is long enough" {
-  expect check(built(moat)) is none
-  expect check(built(Plan { ..moat, slack: 7 })) is none
-  expect check(built(Plan { ..moat, slack: 8 })) is not none
+  expect check(moat) is none
+  expect check(Plan { ..moat, slack: 7 }) is none
+  expect check(Plan { ..moat, slack: 8 }) is not none
 }
 
 test "a spire above the summit needs its match on the other side" {
-  expect check(built(Plan([(30, 70)], [], 5))) is none
-  expect check(built(Plan([(30, 70)], [(20, 66)], 5))) is not none
+  expect check(Plan([(30, 70)], [], 5)) is none
+  expect check(Plan([(30, 70)], [(20, 66)], 5)) is not none
 }
 
 // A plain flood fill, which shares no code with the search or the rope's rule.
@@ -44,6 +44,6 @@ test "a roof passes exactly when it has a route" (
   east: List<Height>,
   slack: Slack,
 ) {
-  roof = built(plan_of(west, east, slack))
-  expect (check(roof) is not none) == floods_to_summit(roof)
+  plan = plan_of(west, east, slack)
+  expect (check(plan) is not none) == floods_to_summit(built(plan))
 }

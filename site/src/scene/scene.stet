@@ -2,9 +2,9 @@
 import math { pi }
 import ../rules/attempt { tugs_to_wake }
 import ../rules/nights { Light }
-import ../rules/plan { Plan }
 import ../rules/playback { Pose }
 import ../rules/roof { Point, Progress, Roof, Side, in_feet, last_foothold, summit }
+import ../rules/route { CheckedRoof }
 import ../shapes { Vector }
 import ./castle { Backdrop }
 import ./figures { Balloon, Prisoner }
@@ -13,11 +13,12 @@ import ./skyline { Wing }
 
 const waist = Vector(0.0, -38.0)
 
-pub view Scene(plan: Plan, light: Light, roof: Roof, pose: Pose, tugs: Int) {
+pub view Scene(checked: CheckedRoof, light: Light, pose: Pose, tugs: Int) {
+  roof = checked.roof
   point = pose.point
 
   <div class="scene by-{light.name}" class.roused={tugs >= tugs_to_wake}>
-    <Backdrop plan={plan}/>
+    <Backdrop plan={checked.plan}/>
     <svg
       class="cast"
       viewBox={skyline.view_box}
