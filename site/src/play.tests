@@ -54,3 +54,13 @@ test "the owl's hint begins at the pen, and doesn't move it" {
   tab.click("Ask the owl")
   expect player.attribute(tab, ".hint", "points").starts_with("0.0,479.0 ") and pen(tab) == (0, 1)
 }
+
+test "Undo leaves the owl's hint, and Start over clears it" {
+  tab = open_tab("/")
+  tab.press("up")
+  tab.click("Ask the owl")
+  tab.click("Undo")
+  expect pen(tab) == (0, 0) and tab.count(css(".hint")) == 1
+  tab.click("Start over")
+  expect tab.count(css(".hint")) == 0
+}

@@ -31,11 +31,20 @@ pub type Attempt {
   pub readonly climb: Climb,
   pub readonly tugs: List<Point> = [],
   pub readonly hint: List<Point> = [],
-  history: undo.History<Climb> = undo.History<Climb>.new(max_steps: 200),
+  history: undo.History<List<Point>> = undo.History<List<Point>>.new(max_steps: 200),
   is_new_stroke: Bool = true,
   refused_nudges: Int = 0,
   playback: Playback = Playback(),
 }
+  // Nothing swaps the roof, takes back a tug or a hint, or changes a finished line.
+  claim every pub method { identical(@climb.checked, old @climb.checked) }
+  claim every pub method { (old @tugs).is_prefix_of(@tugs) }
+  claim every pub method except [ask_owl] { @hint == old @hint }
+  claim every pub method {
+    if old @climb.line.last() == summit {
+      @climb.line == old @climb.line and @tugs == old @tugs and @hint == old @hint
+    }
+  }
 
 pub fn Attempt.new(take checked: CheckedRoof) -> Attempt {
   claim identical(result.climb.checked, Frozen.of(old checked)) and result.climb.line == [start]
@@ -85,6 +94,8 @@ fn Attempt.tug(edit self) {
 // The owl shows the next part of a route from wherever the pen is. Every step can be retraced, so
 // there always is one.
 pub fn Attempt.ask_owl(edit self) {
+  claim @is_over() or not @hint.is_empty()
+
   if @is_over() { return }
   way = search.to_summit(@climb.roof(), @climb.tip()) else panic("the climbers are cut off")
   @hint = way[..min(way.size, hint_steps + 1)]
@@ -95,11 +106,11 @@ pub fn Attempt.is_guard_awake(self) -> Bool { @tugs.size >= tugs_to_wake }
 
 // A stroke is recorded at its first step, so one that's interrupted needs no tidying up.
 fn Attempt.draw(edit self, extend: fn(edit Climb)) {
-  before: Climb? = if @is_new_stroke { copy @climb } else { none }
+  points = @climb.line.size
   extend(edit @climb)
   finish_if_near(edit @climb)
-  if before is some(earlier) and earlier.line.size < @climb.line.size {
-    @history.record(earlier)
+  if @is_new_stroke and points < @climb.line.size {
+    @history.record(@climb.line[..points])
     @is_new_stroke = false
   }
 }
@@ -113,6 +124,7 @@ fn finish_if_near(edit climb: Climb) {
 
 pub fn Attempt.stars(self) -> Stars {
   claim (result > 0) == (@climb.line.last() == summit)
+  claim if result > 0 { 3 - result == Int(@tugs.size >= 3) + Int(@hint.size > 0) }
 
   if not @is_over() { return 0 }
   1 + Int(not @is_guard_awake()) + Int(not @has_asked_owl())
@@ -121,14 +133,28 @@ pub fn Attempt.stars(self) -> Stars {
 pub fn Attempt.can_undo(self) -> Bool { @history.can_undo() and not @is_over() }
 pub fn Attempt.can_redo(self) -> Bool { @history.can_redo() }
 
+// Undo and Redo only ever cut the line back or step along it again, so the rules don't depend on
+// what the history holds.
 pub fn Attempt.undo(edit self) {
-  if @can_undo() { @history.undo(edit @climb) }
+  claim @climb.line.is_prefix_of(old @climb.line)
+
+  if @can_undo() {
+    var line = copy @climb.line
+    @history.undo(edit line)
+    @climb.cut_to(line.size)
+  }
+
   @playback.keep_within(@climb.line)
   @begin_stroke()
 }
 
 pub fn Attempt.redo(edit self) {
-  @history.redo(edit @climb)
+  var line = copy @climb.line
+  @history.redo(edit line)
+  for point in line[@climb.line.size..] {
+    if not @climb.step(point) { panic("a step that was undone can't be taken again") }
+  }
+
   @begin_stroke()
 }
 

@@ -21,6 +21,60 @@ test "Undo takes back a whole stroke, and skips one that drew nothing" {
   expect attempt.climb.tip() == at(30, 30)
 }
 
+test "neither Undo nor Redo gives the owl's star back" {
+  var attempt = Attempt(checked(plain))
+  attempt.pull_toward(at(10, 10))
+  attempt.ask_owl()
+  hint = copy attempt.hint
+  attempt.undo()
+  attempt.redo()
+  attempt.undo()
+  expect attempt.climb.tip() == start and attempt.hint == hint
+  attempt.pull_toward(summit)
+  expect attempt.stars() == 2
+}
+
+type Stroke = pull(List<Point>) | undo | redo
+
+test "Undo and Redo agree with a plain list of lines" (strokes: List<Stroke>) {
+  var attempt = Attempt(checked(bump))
+  var lines: List<List<Point>> = [[start]], current = 0
+  for stroke in strokes {
+    match stroke {
+      :pull(targets) => {
+        attempt.begin_stroke()
+        for target in targets { attempt.pull_toward(target) }
+        if attempt.climb.line != lines[current] {
+          current += 1
+          lines.truncate(current)
+          lines.push(attempt.climb.line)
+        }
+      }
+      :undo => {
+        attempt.undo()
+        if current > 0 and lines[current].last() != summit { current -= 1 }
+      }
+      :redo => {
+        attempt.redo()
+        current = min(current + 1, lines.size - 1)
+      }
+    }
+
+    expect attempt.climb.line == lines[current] and attempt.can_redo() == (current < lines.size - 1)
+  }
+}
+
+test "Undo reaches back 200 strokes" {
+  var attempt = Attempt(checked(plain))
+  for i in 1..=205 {
+    attempt.begin_stroke()
+    attempt.pull_toward(at(i, i))
+  }
+
+  while attempt.can_undo() { attempt.undo() }
+  expect attempt.climb.tip() == at(5, 5)
+}
+
 test "a line that comes near the summit is finished, and can't be undone" {
   var attempt = Attempt(checked(plain))
   attempt.pull_toward(at(467, 470))

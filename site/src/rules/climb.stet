@@ -2,10 +2,15 @@
 import ./roof { Point, Roof, directions, start, summit }
 import ./route { CheckedRoof }
 
-// The roof is shared, so the copies that Undo keeps are only as large as their lines.
+// The roof is shared, so a copy of a climb is only as large as its line.
 pub type Climb { pub readonly checked: Frozen<CheckedRoof>, pub readonly line: List<Point> }
   claim @line.first() == start
   claim every i in 1..@line.size { @checked.roof.allows_step(@line[i - 1], @line[i]) }
+  claim every method { identical(@checked, old @checked) }
+  // Only cutting it back changes what has been drawn.
+  claim every method except [cut_to] {
+    (old @line).is_prefix_of(@line) and (not old @is_over() or @line == old @line)
+  }
 
 pub fn Climb.new(take checked: CheckedRoof) -> Climb {
   claim identical(result.checked, Frozen.of(old checked)) and result.line == [start]
@@ -21,11 +26,17 @@ pub fn Climb.is_over(self) -> Bool { @tip() == summit }
 pub fn Climb.step(edit self, to: Point) -> Bool {
   claim result == (not old @is_over() and @checked.roof.allows_step(old @tip(), to))
   claim if result { @line == old @line + [to] } else { @line == old @line }
-  claim identical(@checked, old @checked)
 
   if @is_over() or not @roof().allows_step(@tip(), to) { return false }
   @line.push(to)
   true
+}
+
+pub fn Climb.cut_to(edit self, points: Int) {
+  require 1 <= points <= @line.size
+  claim @line == (old @line)[..points]
+
+  @line.truncate(points)
 }
 
 // Draws a straight line toward the target, and stops where the rope first refuses.
