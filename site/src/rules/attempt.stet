@@ -45,10 +45,15 @@ pub type Attempt {
       @climb.line == old @climb.line and @tugs == old @tugs and @hint == old @hint
     }
   }
+  // The climbers have acted out the first so many steps of the line. Only time moves them on, and
+  // only Undo or a replay moves them back. What's drawn meanwhile goes on the end.
+  claim @playback.steps_done() < @climb.line.size
+  claim every pub method except [act, undo, replay] { @steps_acted() == old @steps_acted() }
+  claim every pub method except [undo] { (old @climb.line).is_prefix_of(@climb.line) }
 
 pub fn Attempt.new(take checked: CheckedRoof) -> Attempt {
   claim identical(result.climb.checked, Frozen.of(old checked)) and result.climb.line == [start]
-  claim result.tugs.is_empty() and result.hint.is_empty()
+  claim result.tugs.is_empty() and result.hint.is_empty() and result.steps_acted() == 0
 
   Attempt { climb: Climb(checked) }
 }
@@ -137,6 +142,7 @@ pub fn Attempt.can_redo(self) -> Bool { @history.can_redo() }
 // what the history holds.
 pub fn Attempt.undo(edit self) {
   claim @climb.line.is_prefix_of(old @climb.line)
+  claim @steps_acted() == min(old @steps_acted(), @climb.line.size - 1)
 
   if @can_undo() {
     var line = copy @climb.line
@@ -158,7 +164,11 @@ pub fn Attempt.redo(edit self) {
   @begin_stroke()
 }
 
+spec fn Attempt.steps_acted(self) -> Int { @playback.steps_done() }
+
 pub fn Attempt.pose(self) -> Pose {
+  claim result.point == @climb.line[@steps_acted()]
+
   // The climbers are never shown off the line, or further apart than the rope allows.
   spec roof = @climb.checked.roof
   spec west = roof.west.footholds[result.point.across]
@@ -170,5 +180,15 @@ pub fn Attempt.pose(self) -> Pose {
 }
 
 pub fn Attempt.is_acting(self) -> Bool { @playback.is_behind(@climb.line) }
-pub fn Attempt.act(edit self, seconds: F64) { @playback.advance(@climb.line, seconds) }
-pub fn Attempt.replay(edit self) { @playback = Playback.replay() }
+
+pub fn Attempt.act(edit self, seconds: F64) {
+  claim @steps_acted() >= old @steps_acted() and @climb.line == old @climb.line
+
+  @playback.advance(@climb.line, seconds)
+}
+
+pub fn Attempt.replay(edit self) {
+  claim @steps_acted() == 0 and @climb.line == old @climb.line
+
+  @playback = Playback.replay()
+}

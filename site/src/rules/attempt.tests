@@ -64,6 +64,17 @@ test "Undo and Redo agree with a plain list of lines" (strokes: List<Stroke>) {
   }
 }
 
+test "the climbers go round a detour in order, though the line crosses itself" {
+  var attempt = Attempt(checked(plain)), shown: List<Point> = [start]
+  for target in [at(20, 20), at(20, 5), at(5, 20)] { attempt.pull_toward(target) }
+  for _ in 0..100 {
+    attempt.act(0.002)
+    if shown.last() != attempt.pose().point { shown.push(attempt.pose().point) }
+  }
+
+  expect shown == attempt.climb.line and not attempt.is_acting()
+}
+
 test "Undo reaches back 200 strokes" {
   var attempt = Attempt(checked(plain))
   for i in 1..=205 {

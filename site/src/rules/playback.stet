@@ -7,28 +7,33 @@ const chase_steps_a_second = 360.0
 // However far ahead the pen is, the climbers aim to reach it in this long.
 const chase_seconds = 0.15
 
-pub type Playback { steps_done: F64 = 0.0, is_replay: Bool = false }
+// Progress is counted in whole parts of a step, so that its order can be proved.
+const parts_a_step = 1000
+
+pub type Playback { parts_done: Size = 0, is_replay: Bool = false }
 
 pub fn Playback.new() -> Playback { Playback {} }
 pub fn Playback.replay() -> Playback { Playback { is_replay: true } }
 
+pub fn Playback.steps_done(self) -> Size { @parts_done / parts_a_step }
+
 // The part of the line that they've climbed, which ends where they stand.
-pub fn Playback.acted(self, line: [Point]) -> [Point] {
-  line[..=@steps_done.to_int_clamped(0, line.size - 1)]
-}
+pub fn Playback.acted(self, line: [Point]) -> [Point] { line[..=@steps_done()] }
 
 pub fn Playback.is_behind(self, line: [Point]) -> Bool { @acted(line).size < line.size }
 
 pub fn Playback.advance(edit self, line: [Point], seconds: F64) {
-  remaining = F64(line.size - 1) - @steps_done
-  chase = max(chase_steps_a_second, remaining / chase_seconds)
-  @steps_done += seconds * if @is_replay { replay_steps_a_second } else { chase }
-  @keep_within(line)
+  remaining = parts_in(line) - @parts_done
+  chase = max(chase_steps_a_second, F64(remaining) / F64(parts_a_step) / chase_seconds)
+  steps = seconds * if @is_replay { replay_steps_a_second } else { chase }
+  @parts_done += (steps * F64(parts_a_step)).round().to_int_clamped(0, max(remaining, 0))
 }
 
 pub fn Playback.keep_within(edit self, line: [Point]) {
-  @steps_done = min(@steps_done, F64(line.size - 1))
+  @parts_done = min(@parts_done, parts_in(line))
 }
+
+fn parts_in(line: [Point]) -> Size { (line.size - 1) * parts_a_step }
 
 // A hand wobbles by this many steps, which shouldn't turn a climber round.
 const tremor = 3
