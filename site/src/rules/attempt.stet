@@ -99,7 +99,11 @@ fn Attempt.tug(edit self) {
 // The owl shows the next part of a route from wherever the pen is. Every step can be retraced, so
 // there always is one.
 pub fn Attempt.ask_owl(edit self) {
-  claim @is_over() or not @hint.is_empty()
+  // A hint begins at the pen, and is the first part of a route.
+  spec roof = old @climb.checked.roof
+  claim @is_over()
+    or (@hint.size > 1
+      and any way: List<Point> { roof.is_route(@climb.tip(), way) and @hint.is_prefix_of(way) })
 
   if @is_over() { return }
   way = search.to_summit(@climb.roof(), @climb.tip()) else panic("the climbers are cut off")

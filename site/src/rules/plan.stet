@@ -1,5 +1,5 @@
 // A plan is a roof as a person would describe it: a few corners on each side, in whole feet.
-import ./roof { Roof, Side, Spot, foot, goes_inward, last_foothold }
+import ./roof { Roof, Side, Spot, foot, goes_inward, last_foothold, start }
 import ./route { CheckedRoof }
 
 pub const side_width = 50
@@ -80,6 +80,7 @@ pub fn Plan.build(self) -> Roof? {
 // Returns none if the plan is malformed, or its roof has no complete route.
 pub fn Plan.checked(self) -> CheckedRoof? {
   claim if result is some(checked) { checked.plan == self }
+  claim if result is none and @build() returns some(roof) { roof.is_cut_off(start) }
 
   route.check(self)
 }

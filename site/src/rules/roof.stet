@@ -86,6 +86,17 @@ pub fn Roof.allows_step(self, from: Point, to: Point) -> Bool {
   from.steps_to(to) == 1 and @is_safe(from) and @is_safe(to)
 }
 
+// Whether a line leads from a point to the summit, by steps that the rope allows.
+pub spec fn Roof.is_route(self, from: Point, line: [Point]) -> Bool {
+  line.first() == from
+    and line.last() == summit
+    and every i in 1..line.size { @allows_step(line[i - 1], line[i]) }
+}
+
+pub spec fn Roof.is_cut_off(self, from: Point) -> Bool {
+  every line: List<Point> { not @is_route(from, line) }
+}
+
 // The gap as a share of the slack, which is from -1 to 1 at a safe point. This and `is_taut` are
 // only for show.
 pub fn Roof.strain(self, point: Point) -> F64 { F64(@gap(point)) / F64(@slack) }

@@ -1,5 +1,5 @@
-// The check that a roof has a complete route. The search only proposes one, and the small proved
-// code here decides.
+// The check that a roof has a complete route. The search proposes one, and the small code here
+// decides, so a change to the search can't let a roof through without one.
 import ./plan { Plan }
 import ./roof { Point, Roof, start, summit }
 import ./search

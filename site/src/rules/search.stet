@@ -6,13 +6,36 @@ const chart_width = last_foothold + 1
 // The route begins with `from`. It keeps to the middle of the safe region, so that a person can
 // follow it as a hint.
 pub fn to_summit(roof: Roof, from: Point) -> List<Point>? {
+  claim if result is some(route) { roof.is_route(from, route) } else { roof.is_cut_off(from) }
+
   var came_from = List<Point?>.filled(chart_width * chart_width, none)
   var frontier = Heap<(Int, Point)>()
   came_from[cell(from)] = from
   frontier.push((0, from), is_cheaper)
   while frontier.pop(is_cheaper) is some((cost, point)) {
+    invariant is_trail(roof, came_from, from)
+    invariant every it: Point {
+      if is_reached(came_from, it) {
+        is_waiting(frontier.items(), it) or is_explored(roof, came_from, it)
+      }
+    }
+
     if point == summit { return retrace(came_from, from) }
-    for (across, up) in directions {
+    for tried, (across, up) in directions {
+      invariant is_trail(roof, came_from, from)
+      invariant every it: Point {
+        if is_reached(came_from, it) and it != point {
+          is_waiting(frontier.items(), it) or is_explored(roof, came_from, it)
+        }
+      }
+
+      invariant every i in 0..tried {
+        if point.shifted(directions[i].0, directions[i].1) is some(it)
+            and roof.allows_step(point, it) {
+          is_reached(came_from, it)
+        }
+      }
+
       next = point.shifted(across, up) else continue
       if came_from[cell(next)] is not none or not roof.allows_step(point, next) { continue }
 
@@ -20,9 +43,55 @@ pub fn to_summit(roof: Roof, from: Point) -> List<Point>? {
       came_from[cell(next)] = point
       frontier.push((cost + cost_of(roof, next), next), is_cheaper)
     }
+
+    prove is_explored(roof, came_from, point)
+  }
+
+  prove every line: List<Point> { not roof.is_route(from, line) } by {
+    stays_reached(roof, came_from, from, line)
   }
 
   none
+}
+
+spec fn is_reached(came_from: [Point?], point: Point) -> Bool {
+  came_from.get(cell(point)) is some(some(_))
+}
+
+spec fn is_waiting(frontier: [(Int, Point)], point: Point) -> Bool {
+  any item in frontier { item.1 == point }
+}
+
+// The point isn't the summit, and every step from it has been taken.
+spec fn is_explored(roof: Roof, came_from: [Point?], point: Point) -> Bool {
+  point != summit and every next: Point {
+    if roof.allows_step(point, next) { is_reached(came_from, next) }
+  }
+}
+
+// Every point but the first was reached by an allowed step.
+spec fn is_trail(roof: Roof, came_from: [Point?], from: Point) -> Bool {
+  came_from.size == chart_width * chart_width
+    and is_reached(came_from, from)
+    and every point: Point {
+      if point != from and came_from[cell(point)] is some(before) {
+        roof.allows_step(before, point)
+      }
+    }
+}
+
+// Once all that was reached has been explored, no line gets out of it.
+proof fn stays_reached(roof: Roof, came_from: [Point?], from: Point, line: [Point]) {
+  require is_reached(came_from, from)
+  require every it: Point {
+    if is_reached(came_from, it) { is_explored(roof, came_from, it) }
+  }
+
+  claim not roof.is_route(from, line)
+
+  if line.size > 1 and roof.is_route(from, line) {
+    stays_reached(roof, came_from, line[1], line[1..])
+  }
 }
 
 fn cell(point: Point) -> Int { point.up * chart_width + point.across }
@@ -32,8 +101,18 @@ fn cost_of(roof: Roof, point: Point) -> Int { roof.slack + 4 * roof.gap(point).a
 fn is_cheaper(a: (Int, Point), b: (Int, Point)) -> Bool { a.0 < b.0 }
 
 fn retrace(came_from: [Point?], from: Point) -> List<Point> {
+  claim result.first() == from and result.last() == summit
+  claim every i in 1..result.size {
+    result[i] != from and came_from.get(cell(result[i])) == some(some(result[i - 1]))
+  }
+
   var route: List<Point> = [summit], point = summit
   while point != from {
+    invariant route.first() == summit and route.last() == point
+    invariant every i in 1..route.size {
+      route[i - 1] != from and came_from.get(cell(route[i - 1])) == some(some(route[i]))
+    }
+
     point = came_from[cell(point)] else panic("a point was reached from nowhere")
     route.push(point)
   }
