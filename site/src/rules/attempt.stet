@@ -117,18 +117,26 @@ pub fn Attempt.is_guard_awake(self) -> Bool { @tugs.size >= tugs_to_wake }
 fn Attempt.draw(edit self, extend: fn(edit Climb)) {
   points = @climb.line.size
   extend(edit @climb)
-  finish_if_near(edit @climb)
+  finish_if_near(edit @climb, points - 1)
   if @is_new_stroke and points < @climb.line.size {
     @history.record(@climb.line[..points])
     @is_new_stroke = false
   }
 }
 
-fn finish_if_near(edit climb: Climb) {
-  if climb.is_over() or climb.tip().steps_to(summit) > summit_reach { return }
-  var finished = copy climb
-  finished.slide_toward(summit)
-  if finished.is_over() { climb = finished }
+// A quick hand can sweep past the balloon, so this tries each point of `line[from..]`.
+fn finish_if_near(edit climb: Climb, from: Int) {
+  if climb.is_over() { return }
+  for i in from..climb.line.size {
+    if climb.line[i].steps_to(summit) > summit_reach { continue }
+    var finished = copy climb
+    finished.cut_to(i + 1)
+    finished.slide_toward(summit)
+    if finished.is_over() {
+      climb = finished
+      return
+    }
+  }
 }
 
 pub fn Attempt.stars(self) -> Stars {

@@ -95,6 +95,14 @@ test "a line that comes near the summit is finished, and can't be undone" {
   expect attempt.is_over()
 }
 
+test "a line that sweeps past the balloon is finished too" {
+  (aside, is_finished) = each((24, true), (26, false))
+  var attempt = Attempt(checked(plain))
+  attempt.pull_toward(at(480 - aside, 480))
+  attempt.pull_toward(at(480, 480 - aside))
+  expect attempt.is_over() == is_finished
+}
+
 test "brushing the edge isn't a tug, and leaning on one place is only one" {
   var attempt = Attempt(checked(plain))
   attempt.pull_toward(at(68, 0))

@@ -1,5 +1,6 @@
 import ./attempt { Attempt }
-import ./roof { Roof }
+import ./climb { Climb }
+import ./roof { Roof, summit }
 import ./samples { at, built, checked, moat, plain }
 
 expect offered.map(night => night.number) == [1, 2, 3, 4, 5, 6, 7, 8, 9, 10, 11, 12]
@@ -37,5 +38,23 @@ test "a shaky hand can earn three stars on every night" {
     }
 
     expect (night.number, attempt.stars()) == (night.number, 3)
+  }
+}
+
+test "on every night, a line can be finished from each safe point within 12 steps of the balloon" {
+  for night in offered {
+    roof = checked(night.plan)
+    var arrived = Climb(roof)
+    for point in roof.route[1..roof.route.size - 1] { expect arrived.step(point) }
+    for across in 468..=480 {
+      for up in 468..=480 {
+        if not roof.roof.is_safe(at(across, up)) { continue }
+        var climb = copy arrived
+        climb.slide_toward(at(across, up))
+        expect climb.tip() == at(across, up)
+        climb.slide_toward(summit)
+        expect climb.is_over()
+      }
+    }
   }
 }
