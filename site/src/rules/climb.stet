@@ -41,9 +41,22 @@ pub fn Climb.cut_to(edit self, points: Int) {
 
 // Draws a straight line toward the target, and stops where the rope first refuses.
 pub fn Climb.draw_toward(edit self, target: Point) {
+  // The pen stops short only at the summit, or where its next step would part the climbers.
+  claim @tip() == target or @is_over() or any next: Point {
+    @tip().steps_to(next) == 1
+      and next.steps_to(target) < @tip().steps_to(target)
+      and not @checked.roof.is_safe(next)
+  }
+
   from = @tip()
   steps = from.steps_to(target)
-  for done in 1..=steps {
+  for done in 1..steps + 1 {
+    invariant @tip().across
+      == from.across + share(target.across - from.across, done - 1, max(steps, 1))
+    invariant @tip().up == from.up + share(target.up - from.up, done - 1, max(steps, 1))
+
+    proof shares_creep(target.across - from.across, done, steps)
+    proof shares_creep(target.up - from.up, done, steps)
     across = from.across + share(target.across - from.across, done, steps)
     up = from.up + share(target.up - from.up, done, steps)
     if not @step(Point { across, up }) { return }
@@ -55,9 +68,21 @@ fn share(distance: Int, part: Int, whole: Int) -> Int {
   (2 * distance * part + whole).floor_div(2 * whole)
 }
 
+// A share moves by at most one at a time, and always does along the longer axis.
+proof fn shares_creep(distance: Int, part: Int, whole: Int) {
+  require 1 <= part <= whole <= 480 and distance.abs() <= whole
+
+  spec now = share(distance, part, whole)
+  spec before = share(distance, part - 1, whole)
+  claim (now - before).abs() <= 1 and (distance - now).abs() <= whole - part
+  claim if distance.abs() == whole { (distance - before).abs() == whole - part + 1 }
+}
+
 // Follows the edge of the safe region for as long as that leads nearer to the target. Without
 // this, the pen would stick each time that a hand brushed the edge.
 pub fn Climb.slide_toward(edit self, target: Point) {
+  claim distance_squared(@tip(), target) <= distance_squared(old @tip(), target)
+
   while @nearer_step(target) is some(next) {
     if not @step(next) { return }
   }

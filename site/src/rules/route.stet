@@ -22,6 +22,7 @@ pub type CheckedRoof {
 
 pub fn check(plan: Plan) -> CheckedRoof? {
   claim if result is some(checked) { checked.plan == plan }
+  claim if result is none and plan.build() returns some(built) { built.is_cut_off(start) }
 
   roof = try plan.build()
   route = try search.to_summit(roof, start)
