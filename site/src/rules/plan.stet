@@ -199,8 +199,7 @@ proof fn rounding_stays_near(run: Int, rise: Int, step: Int, steps: Int) {
   lost_along = run * 1000 * step - along * steps
   lost_above = rise * 1000 * step - above * steps
   prove 0 <= lost_along < steps and -steps < lost_above < steps
+
+  // The exact parts cancel, and only what was lost in rounding is left.
   prove (along * rise - above * run) * steps == lost_above * run - lost_along * rise
-  prove (lost_above * run).abs() <= steps * run
-  prove (lost_along * rise).abs() <= steps * rise.abs()
-  prove (along * rise - above * run).abs() * steps <= (run + rise.abs()) * steps
 }

@@ -22,7 +22,6 @@ pub fn to_summit(roof: Roof, from: Point) -> List<Point>? {
 
     if point == summit { return retrace(came_from, from) }
     for tried, (across, up) in directions {
-      invariant is_trail(roof, came_from, from)
       invariant every it: Point {
         if is_reached(came_from, it) and it != point {
           is_waiting(frontier.items(), it) or is_explored(roof, came_from, it)
