@@ -1,4 +1,5 @@
 import test_tabs { css, open_blank_tab, open_tab }
+import ./chart/region
 import ./player { dovecote_route, escape, gatehouse_route, pen }
 
 with test_tabs
@@ -44,4 +45,26 @@ test "a damaged save, or a night that doesn't exist, opens the first night" {
   tab.store(:local, "two-over-the-wall.progress", `{"best_by_night": {"1": 99}}`)
   tab.visit("/?night=13")
   expect tab.texts(css("h2")) == ["Night 1 The Gatehouse"]
+}
+
+test "no night is locked, and each opens its own roof" {
+  tab = open_tab("/")
+  for night in nights.offered {
+    tab.click("Nights")
+    tab.click(css(".tile", showing: night.name))
+    expect tab.texts(css("h2")) == ["Night {night.number} {night.name}"]
+    expect player.attribute(tab, ".ridge", "points") == shapes.points(skyline.ridge(night.plan))
+    expect player.attribute(tab, ".grid", "d") == region.grid(night.plan)
+    expect tab.texts(css(".gauge")) == ["Dead level · {night.plan.slack} ft of slack"]
+  }
+}
+
+test "a reload keeps the night, but not a half-drawn line or its hint" {
+  tab = open_tab("/?night=3")
+  tab.press("up")
+  tab.click("Ask the owl")
+  expect pen(tab) == (0, 1) and tab.count(css(".hint")) == 1
+  tab.reload()
+  expect tab.texts(css("h2")) == ["Night 3 The Battlements"]
+  expect pen(tab) == (0, 0) and tab.count(css(".hint")) == 0
 }
