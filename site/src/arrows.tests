@@ -56,6 +56,17 @@ test "two arrows move both climbers, until they're let go" {
   expect 30 <= stopped.1 <= 40 and stopped.0 == stopped.1 + 1 and pen(tab) == stopped
 }
 
+test "arrows that overlap are one stroke, and a keyboard's repeats add no steps" {
+  tab = open_tab("/")
+  tab.key_down("up")
+  for _ in 0..5 { tab.key_repeat("up") }
+  tab.press("right")
+  tab.key_up("up")
+  expect pen(tab) == (1, 2)
+  tab.press("ctrl+z")
+  expect pen(tab) == (0, 0)
+}
+
 test "Command lets go of the arrows" {
   tab = open_tab("/")
   tab.key_down("up")

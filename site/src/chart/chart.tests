@@ -22,6 +22,13 @@ test "a click draws a straight line, as far as the rope allows" {
   expect pen(tab) == (29, 0)
 }
 
+test "a right click draws nothing" {
+  tab = open_tab("/")
+  point(tab, 300, 0)
+  tab.right_click(css(".chart"))
+  expect pen(tab) == (0, 0) and tab.count(css(".tug")) == 0
+}
+
 test "picking the pen up by its edge doesn't move it" {
   tab = open_tab("/")
   stroke(tab, [(6, 6)])

@@ -148,6 +148,12 @@ test "one tap isn't a tug, though a key was held against another edge earlier" {
   expect attempt.tugs == [at(40, 0)]
 }
 
+test "the owl shows 160 steps, and doesn't give the whole maze away" {
+  var attempt = Attempt(checked(plain))
+  attempt.ask_owl()
+  expect attempt.hint == List.filled_by(161, i => at(i, i))
+}
+
 test "the owl leads to the summit from wherever a player has wandered" (targets: List<Point>) {
   set_time_limit(120s)
   var attempt = Attempt(checked(bump))

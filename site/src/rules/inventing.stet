@@ -8,6 +8,8 @@ const slack = 5
 const shallowest_dip = 2 * slack + 8
 
 pub fn invent(seed: Int) -> Plan {
+  claim result.checked() is not none
+
   var rng = random.new(seed)
   loop {
     plan = Plan { west: invent_side(edit rng), east: invent_side(edit rng), slack }
