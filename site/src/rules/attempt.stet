@@ -68,6 +68,9 @@ pub fn Attempt.begin_stroke(edit self) {
 }
 
 pub fn Attempt.pull_toward(edit self, target: Point) {
+  claim @is_over()
+    or every point in @climb.line[old @climb.line.size..] { point.steps_to(summit) > 12 }
+
   @draw(climb => {
     climb.draw_toward(target)
     if climb.tip().steps_to(target) <= sliding_reach { climb.slide_toward(target) }
@@ -78,6 +81,9 @@ pub fn Attempt.pull_toward(edit self, target: Point) {
 
 // Takes one step for the arrow keys. If only one of the climbers can go, the other waits.
 pub fn Attempt.nudge(edit self, heading: (Int, Int)) {
+  claim @is_over()
+    or every point in @climb.line[old @climb.line.size..] { point.steps_to(summit) > 12 }
+
   from = @climb.tip()
   target = Point {
     across: (from.across + heading.0).clamp(0, last_foothold),
@@ -96,8 +102,7 @@ fn Attempt.tug(edit self) {
   @tugs.push(tip)
 }
 
-// The owl shows the next part of a route from wherever the pen is. Every step can be retraced, so
-// there always is one.
+// The owl shows the next part of a route from wherever the pen is.
 pub fn Attempt.ask_owl(edit self) {
   // A hint begins at the pen, and is the first part of a route.
   spec roof = old @climb.checked.roof
@@ -106,7 +111,7 @@ pub fn Attempt.ask_owl(edit self) {
       and any way: List<Point> { roof.is_route(@climb.tip(), way) and @hint.is_prefix_of(way) })
 
   if @is_over() { return }
-  way = search.to_summit(@climb.roof(), @climb.tip()) else panic("the climbers are cut off")
+  way = way_to_summit(@climb)
   @hint = way[..min(way.size, hint_steps + 1)]
 }
 
@@ -126,17 +131,27 @@ fn Attempt.draw(edit self, extend: fn(edit Climb)) {
 
 // A quick hand can sweep past the balloon, so this tries each point of `line[from..]`.
 fn finish_if_near(edit climb: Climb, from: Int) {
+  require 0 <= from < climb.line.size
+  claim climb.is_over() or every point in climb.line[from..] { point.steps_to(summit) > 12 }
+
   if climb.is_over() { return }
-  for i in from..climb.line.size {
-    if climb.line[i].steps_to(summit) > summit_reach { continue }
-    var finished = copy climb
-    finished.cut_to(i + 1)
-    finished.slide_toward(summit)
-    if finished.is_over() {
-      climb = finished
-      return
-    }
+  near = climb.line[from..].find_where(point => point.steps_to(summit) <= summit_reach) else return
+  climb.cut_to(from + near + 1)
+  climb.slide_toward(summit)
+  if climb.is_over() { return }
+
+  // On a roof that a player built, a last dip can block the direct way.
+  way = way_to_summit(climb)
+  for i in 1..way.size {
+    invariant climb.is_over() or climb.tip() == way[i - 1]
+
+    _ = climb.step(way[i])
   }
+}
+
+// Every step can be retraced, so there's always a route from wherever the pen is.
+fn way_to_summit(climb: Climb) -> List<Point> {
+  search.to_summit(climb.roof(), climb.tip()) else panic("the climbers are cut off")
 }
 
 pub fn Attempt.stars(self) -> Stars {

@@ -1,3 +1,4 @@
+import ./plan { Corner, Plan }
 import ./samples { at, bump, checked, plain }
 
 test "the pen slides for a near pointer, and stops dead for a far one" {
@@ -101,6 +102,30 @@ test "a line that sweeps past the balloon is finished too" {
   attempt.pull_toward(at(480 - aside, 480))
   attempt.pull_toward(at(480, 480 - aside))
   expect attempt.is_over() == is_finished
+}
+
+test "a line is finished near the summit even if a last dip sends one climber back" {
+  // Both sides zigzag, so a step is nearly 2 ft. Only the west dips again, just short of the
+  // summit.
+  zigzag =
+    List.filled_by(10, i => Corner { inward: i + 1, height: if i % 2 == 0 { 70 } else { -8 } })
+  dip = [
+    Corner { inward: 48, height: each(58, 60, 62) },
+    Corner { inward: 49, height: each(48..=54) },
+  ]
+  roof = checked(Plan {
+    west: zigzag + dip,
+    east: zigzag + [Corner { inward: 49, height: 45 }],
+    slack: 2,
+  })
+
+  var attempt = Attempt(roof)
+  for point in roof.route {
+    attempt.pull_toward(point)
+    if point.steps_to(summit) <= 12 { break }
+  }
+
+  expect attempt.is_over()
 }
 
 test "brushing the edge isn't a tug, and leaning on one place is only one" {

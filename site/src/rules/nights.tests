@@ -41,7 +41,7 @@ test "a shaky hand can earn three stars on every night" {
   }
 }
 
-test "on every night, a line can be finished from each safe point within 12 steps of the balloon" {
+test "on every night, the last 12 steps are direct, so finishing a line gives no maze away" {
   for night in offered {
     roof = checked(night.plan)
     var arrived = Climb(roof)
