@@ -1,6 +1,6 @@
 #!/usr/bin/env node
-// Drives the built site in Chromium, for two things that a page test can't see: whether a menu was
-// held back, and which pixels the lantern lights.
+// Drives the built site in Chromium, for what a page test can't see or do: whether a menu was held
+// back, which pixels the lantern lights, and a jump over several entries of the history.
 import assert from "node:assert/strict";
 import { spawn } from "node:child_process";
 import { once } from "node:events";
@@ -129,11 +129,29 @@ async function reachOf(light) {
   }, [before, after]);
 }
 
+// A long press on Back can go straight from one draft to another, with no screen between them.
+async function checkJumpBetweenDrafts() {
+  const click = selector => inPage(it => document.querySelector(it).click(), selector);
+  await open("?build=5_20x30_&light=moon", ".editor");
+  await click(".figures .primary");
+  await waitFor(".heading a");
+  await click(".heading a");
+  await waitFor(".editor");
+  await click(`[aria-label="Add a bump for Bruno"]`);
+  await waitFor(".handle.east");
+  await inPage(() => {
+    const first = navigation.entries().find(entry => entry.url.includes("?build=5_20x30_&"));
+    history.go(first.index - navigation.currentEntry.index);
+  });
+  await waitFor(`.ridge[points="-500.0,0.0 -300.0,-300.0 0.0,-600.0 500.0,0.0"]`);
+}
+
 try {
   const { targetId } = await send("Target.createTarget", { url: "about:blank" });
   session = (await send("Target.attachToTarget", { targetId, flatten: true })).sessionId;
   await checkMenu("?night=1", [".chart", 20, 440]);
   await checkMenu("?build=5__20x30", [".editor", 300, -300]);
+  await checkJumpBetweenDrafts();
   const [lantern, moon] = [await reachOf("lantern"), await reachOf("moon")];
   assert(Math.abs(lantern - 50) < 1, `the lantern reaches ${lantern} steps`);
   assert(moon > 500, `the moon reaches only ${moon} steps`);

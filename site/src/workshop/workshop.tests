@@ -52,3 +52,35 @@ test "the workshop opens on a roof that has a route, and so does each surprise" 
     expect attribute(tab, ".ridge", "points") != ridge
   }
 }
+
+test "Back returns to a roof that a surprise replaced" {
+  tab = open_tab("/?build=5_20x30_")
+  tab.press_in(css(".handle"), "up")
+  wait(1s)
+  tab.click("Surprise me")
+  wait(1s)
+  tab.back()
+  expect attribute(tab, ".ridge", "points") == "-500.0,0.0 -300.0,-310.0 0.0,-600.0 500.0,0.0"
+}
+
+test "Back returns the corners that a removed bump took" {
+  tab = open_tab("/?build=5_30x50.40x20_")
+  for button in ["Add a bump for Pip", "Remove a bump for Pip"] {
+    tab.click(button)
+    wait(1s)
+  }
+
+  tab.back()
+  expect attribute(tab, ".ridge", "points").contains("-200.0,-500.0 -100.0,-200.0")
+}
+
+test "a reload keeps edits that were made without a pause" {
+  tab = open_tab("/?build=5_20x30_")
+  for _ in 0..10 {
+    tab.press_in(css(".handle"), "up")
+    wait(200ms)
+  }
+
+  tab.reload()
+  expect attribute(tab, ".ridge", "points") == "-500.0,0.0 -300.0,-400.0 0.0,-600.0 500.0,0.0"
+}
