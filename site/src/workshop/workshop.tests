@@ -1,5 +1,6 @@
-import test_tabs { css, open_tab, wait }
+import test_tabs { BrowserTab, css, open_tab, wait }
 import ../player { attribute }
+import ../rules/plan { Slack }
 
 with test_tabs
 
@@ -83,4 +84,53 @@ test "a reload keeps edits that were made without a pause" {
 
   tab.reload()
   expect attribute(tab, ".ridge", "points") == "-500.0,0.0 -300.0,-400.0 0.0,-600.0 500.0,0.0"
+}
+
+type Edit =
+  | move_corner
+  | add_bump(Wing)
+  | remove_bump(Wing)
+  | slack(Slack)
+  | light(Light)
+  | surprise
+
+type Edits = List<Edit> where it.size <= 6
+
+fn make_edit(tab: BrowserTab, change: Edit) {
+  match change {
+    :move_corner => if tab.count(css(".handle")) > 0 {
+      tab.press_in(css(".editor > :last-child"), "up")
+    }
+    :add_bump(wing) => click_if_enabled(tab, "Add a bump for {wing.climber}")
+    :remove_bump(wing) => click_if_enabled(tab, "Remove a bump for {wing.climber}")
+    :slack(feet) => tab.type("Slack", "{feet}")
+    :light(light) => tab.type("Light", light.title)
+    :surprise => tab.click("Surprise me")
+  }
+}
+
+fn click_if_enabled(tab: BrowserTab, label: Str) {
+  if tab.is_enabled(label) { tab.click(label) }
+}
+
+fn draft(tab: BrowserTab) -> Text {
+  "{attribute(tab, ".ridge", "points")}, {tab.value("Slack")} ft, {tab.value("Light")}"
+}
+
+test "no edit loses a draft: Back undoes it, and Forward and a reload keep it" (edits: Edits) {
+  set_time_limit(120s)
+  tab = open_tab("/?build=5_20x30_30x20")
+  for change in edits {
+    before = draft(tab)
+    make_edit(tab, change)
+    after = draft(tab)
+    if after == before { continue }
+
+    tab.back()
+    expect draft(tab) == before
+    tab.forward()
+    expect draft(tab) == after
+    tab.reload()
+    expect draft(tab) == after
+  }
 }
