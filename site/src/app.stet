@@ -13,7 +13,7 @@ view Page() {
     :resume => <Resume/>
     :story(night) => <Story key={night.number} night={night}/>
     :shared(plan) => <Shared key={router.url} plan={plan} light={addresses.light()}/>
-    :workshop(plan) => <Workshop first_plan={plan} first_light={addresses.light()}/>
+    :workshop(plan) => <Workshop plan={plan} light={addresses.light()}/>
     :torn_link => <Refusal
       title="This link is torn"
       reason="It doesn’t describe a roof. Part of it may be missing."

@@ -1,7 +1,18 @@
 // Changes to one side of a plan. Each keeps the corners in order, so the plan always builds.
-import ../rules/plan { Corner, highest, lowest, max_corners, with_ends }
+import ../rules/plan { Corner, Plan, highest, lowest, max_corners, with_ends }
+import ../scene/skyline { Wing }
 
 const bump_feet = 12
+
+// The draft, with a change made to one of its sides.
+pub fn on_wing(take draft: Plan, wing: Wing, change: fn(edit List<Corner>)) -> Plan {
+  match wing {
+    :west => change(edit draft.west)
+    :east => change(edit draft.east)
+  }
+
+  draft
+}
 
 // The corner goes as near to that place as it can without passing a neighbor.
 pub fn move_corner(edit corners: List<Corner>, index: Int, inward: Int, height: Int) {

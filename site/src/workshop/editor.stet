@@ -8,16 +8,15 @@ import ./editing
 
 data Grip { pointer: Int, wing: Wing, index: Int }
 
-pub view Editor(edit plan: Plan, light: Light) {
+pub view Editor(plan: Plan, light: Light, on.move: Plan) {
   var grip: Grip? = none
 
   fn move(wing: Wing, index: Int, to: (Int, Int)) {
     // Another finger may have removed this corner in the middle of a drag.
-    if index >= wing.corners(@plan).size { return }
-    match wing {
-      :west => editing.move_corner(edit @plan.west, index, to.0, to.1)
-      :east => editing.move_corner(edit @plan.east, index, to.0, to.1)
-    }
+    if index >= wing.corners(plan).size { return }
+    on.move(
+      editing.on_wing(plan, wing, corners => editing.move_corner(edit corners, index, to.0, to.1))
+    )
   }
 
   fn follow(event: PointerEvent) {
@@ -27,7 +26,7 @@ pub view Editor(edit plan: Plan, light: Light) {
   }
 
   <div class="scene by-{light.name}">
-    <Backdrop plan={@plan}/>
+    <Backdrop plan={plan}/>
     <svg
       class="cast editor"
       viewBox={skyline.view_box}
@@ -40,7 +39,7 @@ pub view Editor(edit plan: Plan, light: Light) {
     >
       <g transform="translate({skyline.mooring.pair()})"><Balloon is_boarded={false}/></g>
       for wing in Wing.all {
-        for index, corner in wing.corners(@plan) key index {
+        for index, corner in wing.corners(plan) key index {
           <Handle
             wing={wing}
             corner={corner}

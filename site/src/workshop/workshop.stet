@@ -6,30 +6,23 @@ import ../book { Book, Heading }
 import ../chart/chart { Preview }
 import ../rules/inventing
 import ../rules/nights { Light }
-import ../rules/plan { Corner, Plan }
+import ../rules/plan { Plan }
 import ../scene/skyline { Wing }
 import ./editing
 import ./editor { Editor }
 
-pub view Workshop(first_plan: Plan, first_light: Light) {
-  var plan = first_plan
-  var light = first_light
-  live route = @plan.checked()?.route
+// The draft is kept only in the address, and each edit is a step in the history, which Back undoes.
+pub view Workshop(plan: Plan, light: Light) {
+  live route = plan.checked()?.route
 
-  fn keep_draft() { router.replace(addresses.of_draft(@plan, @light)) }
-
-  // The draft is kept in the address. This waits for a pause, since browsers limit how often that
-  // may change.
-  task keep_after_pause {
-    restart on @plan, @light
-
-    await sleep(400ms)
-    keep_draft()
+  // Edits in a row that name the same gesture make one step, so Back undoes a whole drag.
+  fn revise(draft: Plan, gesture: Str = "") {
+    if draft != plan { router.step(addresses.of_draft(draft, light), name: gesture) }
   }
 
   <Book is_building={true}>
     <Heading label="Workshop" title="Build a Roof">
-      "Drag the corners and watch the maze change. Then climb it, and send it on."
+      "Drag the corners and watch the maze change. Your browser’s Back undoes an edit."
     </Heading>
     <div class="figures">
       <p class="verdict" class.refused={@route is none} role="status">
@@ -42,43 +35,55 @@ pub view Workshop(first_plan: Plan, first_light: Light) {
       <button
         class="primary"
         disabled={@route is none}
-        on.click={
-          keep_draft()
-          router.push(addresses.of_roof(@plan, @light))
-        }
+        on.click={router.push(addresses.of_roof(plan, light))}
       >
         "Climb it"
         <Icon name={icons.arrow_right}/>
       </button>
     </div>
-    <div class="picture editable"><Editor plan={edit @plan} light={@light}/></div>
-    <div class="square"><Preview plan={@plan} route={@route else []}/></div>
+    <div class="picture editable">
+      <Editor plan={plan} light={light} on.move={revise(value, gesture: "corner")}/>
+    </div>
+    <div class="square"><Preview plan={plan} route={@route else []}/></div>
     <div class="caption bumps">
-      <Bumps wing={:west} corners={edit @plan.west}/>
-      <Bumps wing={:east} corners={edit @plan.east}/>
+      <Bumps wing={:west} plan={plan} on.change={revise(value)}/>
+      <Bumps wing={:east} plan={plan} on.change={revise(value)}/>
     </div>
     <div class="tools">
       <label>
-        "Slack: {@plan.slack} ft"
-        <input type="range" aria-label="Slack" min="2" max="9" value={edit @plan.slack}/>
+        "Slack: {plan.slack} ft"
+        <input
+          type="range"
+          aria-label="Slack"
+          min="2"
+          max="9"
+          value={plan.slack}
+          on.input={revise(Plan { ..plan, slack: value }, gesture: "slack")}
+        />
       </label>
-      <select aria-label="Light" value={edit @light}>
+      <select
+        aria-label="Light"
+        value={light}
+        on.change={router.step(addresses.of_draft(plan, value))}
+      >
         for choice in Light.all { <option value={choice.name}>{choice.title}</option> }
       </select>
-      <button on.click={@plan = inventing.invent(Random.below(Int.max_value()))}>
+      <button on.click={revise(inventing.invent(Random.below(Int.max_value())))}>
         <Icon name={icons.dices}/>"Surprise me"
       </button>
     </div>
   </Book>
 }
 
-view Bumps(wing: Wing, edit corners: List<Corner>) {
+view Bumps(wing: Wing, plan: Plan, on.change: Plan) {
+  corners = wing.corners(plan)
+
   <div class="stepper {wing.name}">
     <button
       class="icon"
       aria-label="Remove a bump for {wing.climber}"
-      disabled={@corners.is_empty()}
-      on.click={editing.remove_bump(edit @corners)}
+      disabled={corners.is_empty()}
+      on.click={on.change(editing.on_wing(plan, wing, editing.remove_bump))}
     >
       <Icon name={icons.minus}/>
     </button>
@@ -86,8 +91,8 @@ view Bumps(wing: Wing, edit corners: List<Corner>) {
     <button
       class="icon"
       aria-label="Add a bump for {wing.climber}"
-      disabled={not editing.can_add_bump(@corners)}
-      on.click={editing.add_bump(edit @corners)}
+      disabled={not editing.can_add_bump(corners)}
+      on.click={on.change(editing.on_wing(plan, wing, editing.add_bump))}
     >
       <Icon name={icons.plus}/>
     </button>

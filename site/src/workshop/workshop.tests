@@ -94,37 +94,40 @@ type Edit =
   | light(Light)
   | surprise
 
-type Edits = List<Edit> where it.size <= 6
+const every_edit: List<Edit> = [
+  :add_bump(:west),
+  :move_corner,
+  :remove_bump(:west),
+  :slack(2),
+  :light(:dark),
+  :surprise,
+  :remove_bump(:east),
+  :add_bump(:east),
+]
 
 fn make_edit(tab: BrowserTab, change: Edit) {
   match change {
-    :move_corner => if tab.count(css(".handle")) > 0 {
-      tab.press_in(css(".editor > :last-child"), "up")
-    }
-    :add_bump(wing) => click_if_enabled(tab, "Add a bump for {wing.climber}")
-    :remove_bump(wing) => click_if_enabled(tab, "Remove a bump for {wing.climber}")
+    :move_corner => tab.press_in(css(".editor > :last-child"), "up")
+    :add_bump(wing) => tab.click("Add a bump for {wing.climber}")
+    :remove_bump(wing) => tab.click("Remove a bump for {wing.climber}")
     :slack(feet) => tab.type("Slack", "{feet}")
     :light(light) => tab.type("Light", light.title)
     :surprise => tab.click("Surprise me")
   }
 }
 
-fn click_if_enabled(tab: BrowserTab, label: Str) {
-  if tab.is_enabled(label) { tab.click(label) }
-}
-
 fn draft(tab: BrowserTab) -> Text {
   "{attribute(tab, ".ridge", "points")}, {tab.value("Slack")} ft, {tab.value("Light")}"
 }
 
-test "no edit loses a draft: Back undoes it, and Forward and a reload keep it" (edits: Edits) {
+test "no edit loses a draft: Back undoes it, and Forward and a reload keep it" {
   set_time_limit(120s)
   tab = open_tab("/?build=5_20x30_30x20")
-  for change in edits {
+  for change in each(copy every_edit, every_edit.reversed()) {
     before = draft(tab)
     make_edit(tab, change)
     after = draft(tab)
-    if after == before { continue }
+    expect after != before
 
     tab.back()
     expect draft(tab) == before
@@ -133,4 +136,21 @@ test "no edit loses a draft: Back undoes it, and Forward and a reload keep it" (
     tab.reload()
     expect draft(tab) == after
   }
+}
+
+test "Back undoes a whole drag, and only the last" {
+  tab = open_tab("/?build=5_20x30_")
+  for (from, to) in [(-300.0, -400.0), (-400.0, -500.0)] {
+    tab.point_at(css(".editor"), -300.0, from)
+    tab.pointer_down()
+    for y in [from - 30.0, from - 60.0, to] { tab.point_at(css(".editor"), -300.0, y) }
+    tab.pointer_up()
+  }
+
+  for height in [50, 40] {
+    expect tab.address() == "/?build=5_20x{height}_&light=moon"
+    tab.back()
+  }
+
+  expect tab.address() == "/?build=5_20x30_"
 }
