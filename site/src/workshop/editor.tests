@@ -10,3 +10,33 @@ test "a corner that's near the next one can still be dragged" {
   tab.pointer_up()
   expect tab.address() == "/?build=5_10x50.23x32_&light=moon"
 }
+
+test "a press takes hold of the nearest corner, on either side, if that's within 5 ft" {
+  set_time_limit(120s)
+  tab = open_tab("/?build=5_45x40.48x42.49x38_46x37.49x41")
+  corners = [
+    (-50.0, -400.0, "Pip’s corner, 45 ft in and 40 ft up"),
+    (-20.0, -420.0, "Pip’s corner, 48 ft in and 42 ft up"),
+    (-10.0, -380.0, "Pip’s corner, 49 ft in and 38 ft up"),
+    (40.0, -370.0, "Bruno’s corner, 46 ft in and 37 ft up"),
+    (10.0, -410.0, "Bruno’s corner, 49 ft in and 41 ft up"),
+  ]
+
+  for column in 0..10 {
+    for row in 0..7 {
+      (x, y) = (-110.0 + 23.0 * F64(column), -470.0 + 27.0 * F64(row))
+      distances = corners.map(corner => (corner.0 - x).hypot(corner.1 - y))
+      sorted = distances.sorted()
+
+      // A press is rounded to a pixel, so one that's right on a border could go either way.
+      if sorted[1] - sorted[0] < 4.0 or (sorted[0] - 50.0).abs() < 2.0 { continue }
+      tab.focus("Slack")
+      tab.point_at(css(".editor"), x, y)
+      tab.pointer_down()
+      tab.pointer_up()
+      for i, corner in corners {
+        expect tab.is_focused(corner.2) == (distances[i] == sorted[0] and distances[i] < 50.0)
+      }
+    }
+  }
+}
