@@ -2,6 +2,6 @@
 .handle { cursor: grab; outline: none }
 .reach { fill: transparent }
 .handle:is(:hover, :focus-visible) .reach { fill: #fff4 }
-.dot { stroke: var(--paper); stroke-width: 6 }
+.dot { stroke: var(--paper); stroke-width: 6; pointer-events: none }
 .west .dot { fill: var(--pip) }
 .east .dot { fill: var(--bruno) }

@@ -1,15 +1,21 @@
 // The castle, with a handle on each corner of its roof.
+import math { pi }
 import ../rules/nights { Light }
 import ../rules/plan { Corner, Plan }
 import ../scene/castle { Backdrop }
 import ../scene/figures { Balloon }
 import ../scene/skyline { Wing }
+import ../shapes { Vector }
 import ./editing
+
+// A corner can be picked up from this far away.
+const reach = 5.0 * skyline.scale
 
 data Grip { pointer: Int, wing: Wing, index: Int }
 
 pub view Editor(plan: Plan, light: Light, on.move: Plan) {
   var grip: Grip? = none
+  live places = Wing.all.flat_map(wing => wing.corners(plan).map(it => wing.place_corner(it)))
 
   fn move(wing: Wing, index: Int, to: (Int, Int)) {
     // Another finger may have removed this corner in the middle of a drag.
@@ -43,6 +49,7 @@ pub view Editor(plan: Plan, light: Light, on.move: Plan) {
           <Handle
             wing={wing}
             corner={corner}
+            places={@places}
             on.grab={@grip = Grip { pointer: value, wing, index }}
             on.step={move(wing, index, value)}
           />
@@ -52,7 +59,7 @@ pub view Editor(plan: Plan, light: Light, on.move: Plan) {
   </div>
 }
 
-view Handle(wing: Wing, corner: Corner, on.grab: Int, on.step: (Int, Int)) {
+view Handle(wing: Wing, corner: Corner, places: [Vector], on.grab: Int, on.step: (Int, Int)) {
   fn press(event: KeyEvent) {
     (right, up) = arrow_direction(event.key) else return
     event.prevent_default()
@@ -69,9 +76,26 @@ view Handle(wing: Wing, corner: Corner, on.grab: Int, on.step: (Int, Int)) {
     on.pointermove={}
     on.keydown={press(event)}
   >
-    <circle class="reach" r="50"/>
+    <polygon class="reach" points={shapes.points(area_of(wing.place_corner(corner), places))}/>
     <circle class="dot" r="18"/>
   </g>
+}
+
+// The part of the circle round a corner that's no nearer to another, measured from that corner. So
+// no handle covers its neighbor, and a press takes hold of the nearest.
+fn area_of(place: Vector, places: [Vector]) -> List<Vector> {
+  var area = List.filled_by(32, i => {
+    angle = F64(i) * 2.0 * pi / 32.0
+    Vector(angle.cos(), angle.sin()) * reach
+  })
+
+  for other in places {
+    if other == place { continue }
+    half = (other - place) / 2.0
+    area = shapes.clip(area, at => (half.x - at.x) * half.x + (half.y - at.y) * half.y)
+  }
+
+  area
 }
 
 table arrow_direction(key: Str) -> (Int, Int)? {
