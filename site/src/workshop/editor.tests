@@ -40,3 +40,15 @@ test "a press takes hold of the nearest corner, on either side, if that's within
     }
   }
 }
+
+test "a second finger doesn't end a drag" {
+  tab = open_tab("/?build=5_20x30_")
+  editor = css(".editor")
+  tab.finger_down(editor, -300.0, -300.0)
+  tab.finger_move(editor, -300.0, -400.0)
+  tab.finger_down(editor, 0.0, 200.0, finger: 2)
+  tab.finger_up(finger: 2)
+  tab.finger_move(editor, -300.0, -500.0)
+  tab.finger_up()
+  expect tab.address() == "/?build=5_20x50_&light=moon"
+}
