@@ -52,3 +52,17 @@ test "a second finger doesn't end a drag" {
   tab.finger_up()
   expect tab.address() == "/?build=5_20x50_&light=moon"
 }
+
+test "a corner follows its own finger, whatever another does away from the corners" {
+  (is_down_first, is_moved, is_lifted) = (each(false, true), each(false, true), each(false, true))
+  tab = open_tab("/?build=5_20x30_")
+  editor = css(".editor")
+  if is_down_first { tab.finger_down(editor, 0.0, 200.0, finger: 2) }
+  tab.finger_down(editor, -300.0, -300.0)
+  if not is_down_first { tab.finger_down(editor, 0.0, 200.0, finger: 2) }
+  if is_moved { tab.finger_move(editor, 200.0, 100.0, finger: 2) }
+  if is_lifted { tab.finger_up(finger: 2) }
+  expect tab.address() == "/?build=5_20x30_"
+  tab.finger_move(editor, -300.0, -500.0)
+  expect tab.address() == "/?build=5_20x50_&light=moon"
+}
