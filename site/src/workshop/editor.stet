@@ -31,6 +31,10 @@ pub view Editor(plan: Plan, light: Light, on.move: Plan) {
     }
   }
 
+  fn release(event: PointerEvent) {
+    if @grip?.pointer == event.id { @grip = none }
+  }
+
   <div class="scene by-{light.name}">
     <Backdrop plan={plan}/>
     <svg
@@ -39,8 +43,8 @@ pub view Editor(plan: Plan, light: Light, on.move: Plan) {
       role="group"
       aria-label="The roof’s corners"
       on.pointermove={follow(event)}
-      on.pointerup={@grip = none}
-      on.pointercancel={@grip = none}
+      on.pointerup={release(event)}
+      on.pointercancel={release(event)}
       on.contextmenu={if @grip is not none { event.prevent_default() }}
     >
       <g transform="translate({skyline.mooring.pair()})"><Balloon is_boarded={false}/></g>
