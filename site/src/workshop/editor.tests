@@ -66,3 +66,13 @@ test "a corner follows its own finger, whatever another does away from the corne
   tab.finger_move(editor, -300.0, -500.0)
   expect tab.address() == "/?build=5_20x50_&light=moon"
 }
+
+test "an arrow with Alt, Control or Command is left to the browser, and moves no corner" {
+  tab = open_tab("/?build=5_20x30_")
+  for modifier in ["alt", "ctrl", "meta"] {
+    for arrow in ["left", "right", "up", "down"] {
+      tab.press_in(css(".handle"), "{modifier}+{arrow}")
+      expect tab.address() == "/?build=5_20x30_"
+    }
+  }
+}
