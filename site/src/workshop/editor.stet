@@ -1,5 +1,6 @@
 // The castle, with a handle on each corner of its roof.
 import math { pi }
+import ../arrows { is_arrow }
 import ../rules/nights { Light }
 import ../rules/plan { Corner, Plan }
 import ../scene/castle { Backdrop }
@@ -65,6 +66,7 @@ pub view Editor(plan: Plan, light: Light, on.move: Plan) {
 
 view Handle(wing: Wing, corner: Corner, places: [Vector], on.grab: Int, on.step: (Int, Int)) {
   fn press(event: KeyEvent) {
+    if not is_arrow(event) { return }
     (right, up) = arrow_direction(event.key) else return
     event.prevent_default()
     on.step((corner.inward + if wing == :west { right } else { -right }, corner.height + up))
