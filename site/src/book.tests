@@ -51,3 +51,11 @@ test "random use breaks nothing" {
   tab.set_frame_rate(10)
   tab.run_random_steps(30)
 }
+
+test "on a phone that's on its side, the gauge's words don't run into the guard's" {
+  tab = open_tab("/")
+  tab.resize(667, 375)
+  tab.key_down("up")
+  wait(500ms)
+  expect tab.has_text(css(".gauge"), "Bruno is") and not tab.overflows_horizontally(css(".gauge"))
+}
