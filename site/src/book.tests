@@ -59,3 +59,21 @@ test "on a phone that's on its side, the gauge's words don't run into the guard'
   wait(500ms)
   expect tab.has_text(css(".gauge"), "Bruno is") and not tab.overflows_horizontally(css(".gauge"))
 }
+
+test "at any size, the readings fit, and new words don't move the chart" {
+  set_time_limit(120s)
+  tab = open_tab("/")
+  tab.set_frame_rate(10)
+  for (width, height) in [
+    (320, 568), (360, 740), (430, 932), (568, 320), (667, 375), (768, 1024), (932, 430),
+    (1280, 720),
+  ] {
+    tab.resize(width, height)
+    tab.click("Start over")
+    chart = tab.bounding_box(css(".chart"))
+    tab.press("up")
+    wait(500ms)
+    expect tab.has_text(css(".gauge"), "Bruno is") and tab.bounding_box(css(".chart")) == chart
+    expect (width, tab.overflows_horizontally(css(".gauge, .tugs, .figures"))) == (width, false)
+  }
+}
