@@ -54,7 +54,7 @@
 .heading p { margin: 0; font-style: italic; color: var(--faint) }
 .heading :is(a, .link) { font: inherit; color: var(--gold); text-decoration: underline }
 
-.figures { grid-area: figures; display: flex; gap: 1rem; align-items: center; padding-inline: 3.5% }
+.figures { grid-area: figures; container: figures / inline-size; display: flex; gap: 1rem; align-items: center; padding-inline: 3.5% }
 .picture { grid-area: picture; position: relative }
 .scene { position: relative; overflow: hidden; border-radius: 14px; user-select: none; -webkit-user-select: none }
 .scene > svg { display: block; width: 100% }

@@ -14,3 +14,11 @@ p { margin: 0.2rem 0 0; font-size: 0.92rem; text-align: center; font-variant-num
 
 .crosses { display: flex; justify-content: center; gap: 0.5rem; line-height: 1.1rem; font-weight: 700; color: #6468a8 }
 .spent { color: var(--alarm) }
+
+/* Where there's little room, each reading takes two lines, whatever it says, so the chart stays put. */
+@container figures (width < 24rem) {
+  p { line-height: 1.2 }
+  .muted { display: block }
+  .dot { display: none }
+  .tugs p { width: 6.2em; white-space: normal }
+}

@@ -9,7 +9,8 @@ pub view Gauge(roof: Roof, point: Point) {
       <span class="bubble" style.left="{(50.0 - 44.0 * roof.strain(point)).round()}%"></span>
     </div>
     <p>
-      {describe(roof.gap(point))} <span class="muted">" · {roof.slack / foot} ft of slack"</span>
+      {describe(roof.gap(point))}
+      <span class="muted"><span class="dot">" · "</span> "{roof.slack / foot} ft of slack"</span>
     </p>
   </div>
 }
