@@ -119,3 +119,19 @@ test "an escape by lantern reveals the whole safe region, and Start over hides i
   tab.click("Start over")
   expect tab.count(css(".safe")) == 1 and tab.count(css("[mask] .safe")) == 1
 }
+
+test "clicks on the profiles cost nothing, and one just outside the square draws to its edge" {
+  tab = open_tab("/?night=9")
+  for place in [(200, -40), (-40, 280), (400, -10)] { stroke(tab, [place]) }
+  expect pen(tab) == (0, 0) and tab.count(css(".tug")) == 0 and tab.is_disabled("Undo")
+  stroke(tab, [(20, -6)])
+  expect pen(tab) == (20, 0)
+}
+
+test "a drag from the margin draws nothing, and one from the knot may leave the square" {
+  tab = open_tab("/?night=1")
+  stroke(tab, [(200, -40), (20, 20)])
+  expect pen(tab) == (0, 0) and tab.is_disabled("Undo")
+  stroke(tab, [(0, 0), (20, -40)])
+  expect pen(tab) == (20, 0) and tab.count(css(".tug")) == 0
+}
