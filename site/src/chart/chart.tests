@@ -1,6 +1,6 @@
 // On the first night, Pip's slopes end at steps 170, 282 and 480, at heights of 40, 14 and 60 ft.
 // Bruno's end at steps 165 and 480, at 16 and 60 ft. The rope has 7 ft of slack.
-import test_tabs { css, open_tab, wait }
+import test_tabs { BrowserTab, css, open_tab, wait }
 import ../player { attribute, pen, point, stroke }
 import ../reading { covers, number, polygons }
 
@@ -134,4 +134,54 @@ test "a drag from the margin draws nothing, and one from the knot may leave the 
   expect pen(tab) == (0, 0) and tab.is_disabled("Undo")
   stroke(tab, [(0, 0), (20, -40)])
   expect pen(tab) == (20, 0) and tab.count(css(".tug")) == 0
+}
+
+// Presses there, drags into the square and lets go. Returns whether that left any trace.
+fn has_effect(tab: BrowserTab, place: (Int, Int), is_touch: Bool) -> Bool {
+  if is_touch {
+    tab.finger_down(css(".chart"), F64(place.0), F64(480 - place.1))
+    tab.finger_move(css(".chart"), 60.0, 420.0)
+    tab.finger_up()
+  } else {
+    stroke(tab, [place, (60, 60)])
+  }
+
+  is_changed = pen(tab) != (0, 0) or tab.count(css(".tug")) > 0 or tab.is_enabled("Undo")
+  if is_changed { tab.click("Start over") }
+  is_changed
+}
+
+test "on every side, a press counts within 8 steps of the square, and not further out" {
+  set_time_limit(120s)
+  is_touch = each(false, true)
+  tab = open_tab("/?roof=9__")
+  for out in [8, 9, 19] {
+    (low, high) = (-out, 480 + out)
+    for place in [(240, low), (240, high), (low, 240), (high, 240), (low, high), (high, low)] {
+      expect (place, has_effect(tab, place, is_touch)) == (place, out <= 8)
+    }
+  }
+}
+
+test "further out, a press counts only on the knot or on the balloon's badge" {
+  set_time_limit(120s)
+  is_touch = each(false, true)
+  tab = open_tab("/?roof=9__")
+  for (place, counts) in [
+    ((0, -11), true), ((-11, 0), true), ((0, -14), is_touch), ((-24, -24), is_touch),
+    ((-28, -28), false), ((-70, -70), false), ((480, 496), true), ((496, 480), true),
+    ((491, 491), true), ((494, 494), false), ((464, 492), false),
+  ] {
+    expect (place, has_effect(tab, place, is_touch)) == (place, counts)
+  }
+}
+
+test "a finger that rests on the margin doesn't keep another from drawing" {
+  tab = open_tab("/?roof=9__")
+  chart = css(".chart")
+  tab.finger_down(chart, 300.0, 530.0, finger: 2)
+  tab.finger_down(chart, 0.0, 480.0)
+  tab.finger_move(chart, 60.0, 420.0)
+  tab.finger_move(chart, 400.0, 400.0, finger: 2)
+  expect pen(tab) == (60, 60) and tab.count(css(".tug")) == 0
 }
