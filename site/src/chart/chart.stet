@@ -18,7 +18,8 @@ pub view Chart(light: Light, edit attempt: Attempt) {
 
   fn press(event: PointerEvent) {
     if event.button != 0 or (@grip is some(held) and held.pointer != event.id) { return }
-    @grip = Grip { pointer: event.id, offset: offset_of_pen(@attempt.climb.tip(), event) }
+    @grip = take_hold(@attempt.climb.tip(), event)
+    if @grip is none { return }
     @attempt.begin_stroke()
     follow(event)
   }
@@ -76,11 +77,14 @@ fn position(event: PointerEvent) -> Vector {
   layout.from_shares(event.x / event.width, event.y / event.height)
 }
 
-// A press on the pen picks it up without moving it. A press anywhere else draws a line to there.
-fn offset_of_pen(tip: Point, event: PointerEvent) -> Vector {
+// A press on the pen picks it up without moving it, and one on the square or the balloon draws a
+// line to there. Any other is a slip.
+fn take_hold(tip: Point, event: PointerEvent) -> Grip? {
   offset = place(tip) - position(event)
   reach = if event.touch { 36.0 } else { 12.0 }
-  if offset.x.hypot(offset.y) <= reach { offset } else { Vector {} }
+  if offset.x.hypot(offset.y) <= reach { return Grip { pointer: event.id, offset } }
+  if not layout.is_on_target(position(event)) { return none }
+  Grip { pointer: event.id, offset: Vector {} }
 }
 
 // A chart that's only for looking at, with a route on it.
@@ -131,7 +135,7 @@ view Axes(plan: Plan) {
   </text>
   <circle class="origin" r="5" transform="translate({place(start).pair()})"/>
   <g class="goal" transform="translate({place(summit).pair()})">
-    <circle r="17"/>
+    <circle r={layout.badge_radius}/>
     <path d="M-3 5C-14 -4 -8 -12 0 -12S14 -4 3 5ZM-3 7h6v5h-6Z"/>
   </g>
 }

@@ -146,7 +146,7 @@ fn has_effect(tab: BrowserTab, place: (Int, Int), is_touch: Bool) -> Bool {
     stroke(tab, [place, (60, 60)])
   }
 
-  is_changed = pen(tab) != (0, 0) or tab.count(css(".tug")) > 0 or tab.is_enabled("Undo")
+  is_changed = attribute(tab, ".line", "points") != "0.0,480.0" or tab.count(css(".tug")) > 0
   if is_changed { tab.click("Start over") }
   is_changed
 }

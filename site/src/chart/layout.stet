@@ -1,6 +1,6 @@
 // Where things are on the chart. One unit is one step, and the square's top left corner is (0, 0).
 import ../rules/plan { Corner, highest, lowest, slopes }
-import ../rules/roof { Point, last_foothold }
+import ../rules/roof { Point, last_foothold, summit }
 import ../shapes { Vector }
 
 pub const size = F64(last_foothold)
@@ -9,6 +9,12 @@ pub const size = F64(last_foothold)
 const wide_margin = 76.0
 const thin_margin = 20.0
 const full_size = wide_margin + size + thin_margin
+
+// A press may miss the square by this many steps.
+const near_miss = 8.0
+
+// The balloon's badge, without its rim, which reaches one unit further.
+pub const badge_radius = 17.0
 
 pub const view_box: Text = "{-wide_margin} {-thin_margin} {full_size} {full_size}"
 
@@ -24,6 +30,13 @@ pub fn nearest_point(position: Vector) -> Point {
     across: position.x.round().to_int_clamped(0, last_foothold),
     up: (size - position.y).round().to_int_clamped(0, last_foothold),
   }
+}
+
+// Whether a position is on the balloon's badge, or is on the square or only just misses it.
+pub fn is_on_target(position: Vector) -> Bool {
+  from_summit = position - place(summit)
+  from_summit.x.hypot(from_summit.y) <= badge_radius + 1.0
+    or [position.x, position.y].all(it => -near_miss <= it.round() <= size + near_miss)
 }
 
 // A line's points for a <polyline>, without those in the middle of a straight run.
