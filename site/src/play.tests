@@ -1,5 +1,5 @@
 import test_tabs { css, open_tab, wait }
-import ./player { pen, stroke }
+import ./player { pen, point, stroke }
 import ./shapes
 
 with test_tabs
@@ -63,4 +63,17 @@ test "Undo leaves the owl's hint, and Start over clears it" {
   expect pen(tab) == (0, 0) and tab.count(css(".hint")) == 1
   tab.click("Start over")
   expect tab.count(css(".hint")) == 0
+}
+
+test "Undo in the middle of a drag costs no tug, and can be redone" {
+  tab = open_tab("/?night=1")
+  point(tab, 0, 0)
+  tab.pointer_down()
+  point(tab, 40, 40)
+  tab.press("ctrl+z")
+  point(tab, 183, 298)
+  tab.pointer_up()
+  expect pen(tab) == (0, 0) and tab.count(css(".tug")) == 0
+  tab.click("Redo")
+  expect pen(tab) == (40, 40)
 }
