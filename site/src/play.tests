@@ -77,3 +77,40 @@ test "Undo in the middle of a drag costs no tug, and can be redone" {
   tab.click("Redo")
   expect pen(tab) == (40, 40)
 }
+
+test "whatever puts the pen somewhere else lets go of it, until the next press" {
+  set_time_limit(120s)
+  is_touch = each(false, true)
+  tab = open_tab("/?night=1")
+  chart = css(".chart")
+  for (target, key, left_at) in [
+    ("Ask the owl", "ctrl+z", (0, 0)),
+    ("Ask the owl", "ctrl+shift+z", (40, 60)),
+    ("Undo", "enter", (0, 0)),
+    ("Redo", "enter", (40, 60)),
+    ("Start over", "enter", (0, 0)),
+  ] {
+    // The knot is held at (20, 20), with one stroke to undo and another to redo.
+    tab.click("Start over")
+    for place in [(20, 20), (40, 60)] { stroke(tab, [place]) }
+    tab.click("Undo")
+    point(tab, 20, 20)
+    if is_touch { tab.finger_down(chart, 20.0, 460.0) } else { tab.pointer_down() }
+
+    tab.press_in(target, key)
+    if is_touch { tab.finger_move(chart, 300.0, 470.0) } else { point(tab, 300, 10) }
+    if is_touch { tab.finger_up() } else { tab.pointer_up() }
+    expect pen(tab) == left_at and tab.count(css(".tug")) == 0
+    stroke(tab, [(20, 40)])
+    expect pen(tab) == (20, 40)
+  }
+}
+
+test "asking the owl in the middle of a drag doesn't let go of the knot" {
+  tab = open_tab("/?night=1")
+  point(tab, 0, 0)
+  tab.pointer_down()
+  tab.press_in("Ask the owl", "enter")
+  point(tab, 20, 40)
+  expect pen(tab) == (20, 40) and tab.count(css(".hint")) == 1
+}
