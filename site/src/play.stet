@@ -3,7 +3,7 @@ import icons { Icon }
 import widgets/shortcuts
 import ./arrows { Arrows, is_arrow }
 import ./book { Book }
-import ./chart/chart { Chart }
+import ./chart/chart { Chart, Grip }
 import ./ending { Ending }
 import ./frames { Frames }
 import ./gauge { Gauge, Tugs }
@@ -30,6 +30,7 @@ pub view Play(
   on.escape: Stars,
 ) {
   var attempt = Attempt(checked)
+  var grip: Grip? = none
   var arrows = Arrows()
   var listener = shortcuts.Listener()
 
@@ -79,6 +80,8 @@ pub view Play(
   }
 
   fn run(command: Command) {
+    // The others move the pen, and a pointer that still held it would pull it straight back.
+    if command != :ask_owl { @grip = none }
     match command {
       :undo => @attempt.undo()
       :redo => @attempt.redo()
@@ -98,7 +101,7 @@ pub view Play(
         <Ending attempt={@attempt} on.replay={@attempt.replay()}>onward()</Ending>
       }
     </div>
-    <div class="square"><Chart light={light} attempt={edit @attempt}/></div>
+    <div class="square"><Chart light={light} attempt={edit @attempt} grip={edit @grip}/></div>
     <p class="caption" role="status">{narration.describe(@attempt, light)}</p>
     <Tools attempt={@attempt} on.run={run(value)}/>
     <Soundtrack roof={@climbed.roof} point={@pose.point} tugs={@tugs}/>

@@ -9,10 +9,9 @@ import ./owl { Owl }
 import ./region
 
 // The pointer that's drawing, and how far the pen was from it when it was picked up.
-data Grip { pointer: Int, offset: Vector }
+pub data Grip { pointer: Int, offset: Vector }
 
-pub view Chart(light: Light, edit attempt: Attempt) {
-  var grip: Grip? = none
+pub view Chart(light: Light, edit attempt: Attempt, edit grip: Grip?) {
   live plan = @attempt.climb.checked.plan
   live line = layout.polyline(@attempt.climb.line)
 
