@@ -114,3 +114,18 @@ test "asking the owl in the middle of a drag doesn't let go of the knot" {
   point(tab, 20, 40)
   expect pen(tab) == (20, 40) and tab.count(css(".hint")) == 1
 }
+
+test "the caption says when only one climber is moving" {
+  tab = open_tab("/?night=1")
+  for (target, words) in [
+    ((20, 0), "Pip goes on, while Bruno waits."),
+    ((20, 30), "Bruno goes on, while Pip waits."),
+    ((40, 50), "On they go, together."),
+    ((20, 50), "Pip goes back, while Bruno waits."),
+    ((20, 30), "Bruno goes back, while Pip waits."),
+  ] {
+    stroke(tab, [target])
+    wait(1s)
+    expect tab.texts(css(".caption")) == [words]
+  }
+}
