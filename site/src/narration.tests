@@ -1,0 +1,59 @@
+import ./rules/roof { Point, directions }
+import ./rules/samples { at, checked, plain }
+
+type Direction = Int where 0 <= it < 8
+type LegLength = Int where 1 <= it <= 12
+
+fn caption_after(targets: [Point]) -> Text {
+  var attempt = Attempt(checked(plain))
+  for target in targets { attempt.pull_toward(target) }
+  attempt.act(9.0)
+  describe(attempt, :dark)
+}
+
+test "a climber is said to wait just when the last 10 steps acted out didn't move them" (
+  legs: List<(Direction, LegLength)>,
+) {
+  var attempt = Attempt(checked(plain)), acted: List<Point> = [start]
+  for (direction, length) in legs {
+    for _ in 0..length { attempt.nudge(directions[direction]) }
+  }
+
+  // The whole line is drawn first, so a caption that followed the pen would be wrong.
+  while attempt.is_acting() {
+    attempt.act(0.001)
+    here = attempt.pose().point
+    if acted.last() == here { continue }
+    acted.push(here)
+
+    recent = acted[max(acted.size - 11, 0)..]
+    is_free = here != start and (here.across - here.up).abs() < 39
+    caption = describe(attempt, :dark)
+    expect caption.ends_with("while Pip waits.")
+      == (is_free and recent.all(it => it.across == here.across))
+    expect caption.ends_with("while Bruno waits.")
+      == (is_free and recent.all(it => it.up == here.up))
+  }
+}
+
+test "it takes 10 steps alone, or all of them if there are fewer" {
+  expect caption_after([at(50, 50), at(59, 50)]) == "On they go, together."
+  expect caption_after([at(50, 50), at(60, 50)]) == "Pip goes on, while Bruno waits."
+  expect caption_after([at(0, 1)]) == "Bruno goes on, while Pip waits."
+
+  // Bruno ends where he was, but he did move.
+  expect caption_after([at(50, 50), at(70, 50), at(70, 51), at(70, 50), at(72, 50)])
+    == "On they go, together."
+}
+
+test "a lone climber goes the way that they face, whichever way the other last went" {
+  expect caption_after([at(50, 50), at(50, 40), at(60, 40)]) == "Pip goes on, while Bruno waits."
+  expect caption_after([at(20, 0), at(18, 0)]) == "Pip goes on, while Bruno waits."
+  expect caption_after([at(20, 0), at(16, 0)]) == "Pip goes back, while Bruno waits."
+}
+
+test "the start, the summit and a taut rope come before who is waiting" {
+  expect caption_after([at(20, 0), start]).starts_with("The path is hidden.")
+  expect caption_after([at(460, 480), summit]).starts_with("They tumbled into the basket")
+  expect caption_after([at(40, 0)]).starts_with("The rope is taut!")
+}
