@@ -19,21 +19,24 @@ test "a climber is said to wait just when the last 10 steps acted out didn't mov
     for _ in 0..length { attempt.nudge(directions[direction]) }
   }
 
-  // The whole line is drawn first, so a caption that followed the pen would be wrong.
+  // The whole line is drawn first, so a caption that followed the pen would be wrong. The chase
+  // is faster on a longer line, so that takes shorter frames to see every step.
   while attempt.is_acting() {
-    attempt.act(0.001)
+    attempt.act(0.1 / F64(attempt.climb.line.size + 50))
     here = attempt.pose().point
     if acted.last() == here { continue }
     acted.push(here)
 
     recent = acted[max(acted.size - 11, 0)..]
-    is_free = here != start and (here.across - here.up).abs() < 39
+    is_free = here != start and here != summit and not attempt.climb.roof().is_taut(here)
     caption = describe(attempt, :dark)
     expect caption.ends_with("while Pip waits.")
       == (is_free and recent.all(it => it.across == here.across))
     expect caption.ends_with("while Bruno waits.")
       == (is_free and recent.all(it => it.up == here.up))
   }
+
+  expect acted == attempt.climb.line
 }
 
 test "it takes 10 steps alone, or all of them if there are fewer" {

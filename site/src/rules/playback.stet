@@ -38,11 +38,21 @@ fn parts_in(line: [Point]) -> Size { (line.size - 1) * parts_a_step }
 // A hand wobbles by this many steps, which shouldn't turn a climber round.
 const tremor = 3
 
-// Where the climbers stand at the end of a line, and which way each last moved.
-pub data Pose { point: Point, is_west_retreating: Bool, is_east_retreating: Bool }
+// A climber who hasn't moved in this many steps is waiting.
+const steps_to_wait = 10
+
+// Where the climbers stand at the end of a line, which way each last moved, and who is waiting.
+pub data Pose {
+  point: Point,
+  is_west_retreating: Bool,
+  is_east_retreating: Bool,
+  is_west_waiting: Bool,
+  is_east_waiting: Bool,
+}
 
 pub fn Pose.new(line: [Point]) -> Pose {
   point = line[line.size - 1]
+  recent = line[max(line.size - 1 - steps_to_wait, 0)..]
   west_before =
     line.last_where(earlier => (earlier.across - point.across).abs() > tremor) else point
   east_before = line.last_where(earlier => (earlier.up - point.up).abs() > tremor) else point
@@ -50,5 +60,7 @@ pub fn Pose.new(line: [Point]) -> Pose {
     point,
     is_west_retreating: west_before.across > point.across,
     is_east_retreating: east_before.up > point.up,
+    is_west_waiting: recent.all(earlier => earlier.across == point.across),
+    is_east_waiting: recent.all(earlier => earlier.up == point.up),
   }
 }
