@@ -1,10 +1,12 @@
 #!/usr/bin/env node
 // Drives the built site in Chromium, for what a page test can't see or do: whether a menu was held
-// back, which pixels the lantern lights, and a jump over several entries of the history.
+// back, which pixels the lantern lights, a jump over several entries of the history, and when notes
+// are played.
 import assert from "node:assert/strict";
 import { spawn } from "node:child_process";
 import { once } from "node:events";
-import { mkdtempSync, readFile, rmSync } from "node:fs";
+import { mkdtempSync, readFile } from "node:fs";
+import { rm } from "node:fs/promises";
 import { createServer } from "node:http";
 import { tmpdir } from "node:os";
 import { extname, join } from "node:path";
@@ -53,11 +55,15 @@ async function inPage(action, ...values) {
   return reply.result.value;
 }
 
-async function waitFor(selector) {
-  for (let tries = 0; !(await inPage(it => !!document.querySelector(it), selector)); tries++) {
-    assert(tries < 600, `${selector} never appeared`);
+async function until(condition, complaint, ...values) {
+  for (let tries = 0; !(await inPage(condition, ...values)); tries++) {
+    assert(tries < 600, complaint);
     await sleep(50);
   }
+}
+
+function waitFor(selector) {
+  return until(it => !!document.querySelector(it), `${selector} never appeared`, selector);
 }
 
 async function open(query, selector) {
@@ -66,11 +72,26 @@ async function open(query, selector) {
 }
 
 // `x` and `y` are in the viewBox of the <svg> that the selector names.
-async function mouse(type, button, buttons, [selector, x, y]) {
-  const place = await inPage((selector, x, y) => {
-    return new DOMPoint(x, y).matrixTransform(document.querySelector(selector).getScreenCTM()).toJSON();
+function onScreen([selector, x, y]) {
+  return inPage((selector, x, y) => {
+    const place = new DOMPoint(x, y).matrixTransform(document.querySelector(selector).getScreenCTM());
+    return { x: place.x, y: place.y };
   }, selector, x, y);
-  await send("Input.dispatchMouseEvent", { type, button, buttons, clickCount: 1, x: place.x, y: place.y });
+}
+
+async function mouse(type, button, buttons, place) {
+  await send("Input.dispatchMouseEvent", { type, button, buttons, clickCount: 1, ...await onScreen(place) });
+}
+
+// Drags a finger through these points of the chart, each given as [Pip's steps, Bruno's steps].
+async function swipe(points) {
+  for (const [i, [across, up]] of points.entries()) {
+    const touchPoints = [await onScreen([".chart", across, 480 - up])];
+    await send("Input.dispatchTouchEvent", { type: i === 0 ? "touchStart" : "touchMove", touchPoints });
+    await sleep(100);
+  }
+
+  await send("Input.dispatchTouchEvent", { type: "touchEnd", touchPoints: [] });
 }
 
 // Clicks the right button, while the left is down (1) or up (0).
@@ -146,18 +167,66 @@ async function checkJumpBetweenDrafts() {
   await waitFor(`.ridge[points="-500.0,0.0 -300.0,-300.0 0.0,-600.0 500.0,0.0"]`);
 }
 
-try {
+// Runs before the page's own code, and keeps each note that's started. `wait` is how long the note
+// was left waiting for the sound to run, in milliseconds.
+function recordNotes() {
+  window.notes = [];
+  const start = OscillatorNode.prototype.start;
+  OscillatorNode.prototype.start = function (...values) {
+    const asked = performance.now();
+    const note = { wait: this.context.state === "running" ? 0 : null };
+    this.context.addEventListener("statechange", () => note.wait ??= performance.now() - asked);
+    notes.push(note);
+    start.apply(this, values);
+  };
+}
+
+// A new tab, since Chromium lets one that has been touched keep playing sound from page to page.
+async function openTab() {
+  session = undefined;
   const { targetId } = await send("Target.createTarget", { url: "about:blank" });
   session = (await send("Target.attachToTarget", { targetId, flatten: true })).sessionId;
+  await send("Page.enable");
+  await send("Page.addScriptToEvaluateOnNewDocument", { source: `(${recordNotes})()` });
+}
+
+async function openWithSound(isOn) {
+  await open("?night=1", ".chart .pen");
+  await inPage(isOn => {
+    const button = document.querySelector(`[aria-label="Sound"]`);
+    if (button.ariaPressed !== `${isOn}`) button.click();
+  }, isOn);
+  await waitFor(`[aria-label="Sound"][aria-pressed="${isOn}"]`);
+  await openTab();
+  await open("?night=1", `[aria-label="Sound"][aria-pressed="${isOn}"]`);
+  await waitFor(".chart .pen");
+}
+
+// A browser allows no sound until the first finger lifts.
+async function checkFirstTouch() {
+  await openWithSound(true);
+  await send("Emulation.setTouchEmulationEnabled", { enabled: true });
+  await swipe([[0, 0], [22, 55], [45, 110], [68, 165], [100, 220]]);
+  await sleep(2000);
+  await swipe([[100, 220], [135, 280], [170, 337]]);
+  await until(() => notes.some(note => note.wait !== null), "the second drag is silent");
+  assert.deepEqual(await inPage(() => notes.filter(note => note.wait !== 0)), [], "notes were late");
+}
+
+try {
+  await openTab();
   await checkMenu("?night=1", [".chart", 20, 440]);
   await checkMenu("?build=5__20x30", [".editor", 300, -300]);
   await checkJumpBetweenDrafts();
   const [lantern, moon] = [await reachOf("lantern"), await reachOf("moon")];
   assert(Math.abs(lantern - 50) < 1, `the lantern reaches ${lantern} steps`);
   assert(moon > 500, `the moon reaches only ${moon} steps`);
+  await checkFirstTouch();
 } finally {
   chromium.kill();
   await exited;
   server.close();
-  rmSync(profile, { recursive: true, force: true, maxRetries: 5 });
+
+  // Chromium's helpers can outlive it for a moment, and add files that only a fresh try would see.
+  await rm(profile, { recursive: true, force: true, maxRetries: 5 });
 }
