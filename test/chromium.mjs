@@ -66,6 +66,10 @@ function waitFor(selector) {
   return until(it => !!document.querySelector(it), `${selector} never appeared`, selector);
 }
 
+function click(selector) {
+  return inPage(it => document.querySelector(it).click(), selector);
+}
+
 async function open(query, selector) {
   await send("Page.navigate", { url: `http://127.0.0.1:${server.address().port}/${query}` });
   await waitFor(selector);
@@ -152,7 +156,6 @@ async function reachOf(light) {
 
 // A long press on Back can go straight from one draft to another, with no screen between them.
 async function checkJumpBetweenDrafts() {
-  const click = selector => inPage(it => document.querySelector(it).click(), selector);
   await open("?build=5_20x30_&light=moon", ".editor");
   await click(".figures .primary");
   await waitFor(".heading a");
@@ -177,6 +180,7 @@ function recordNotes() {
     const note = { wait: this.context.state === "running" ? 0 : null };
     this.context.addEventListener("statechange", () => note.wait ??= performance.now() - asked);
     notes.push(note);
+    window.audio = this.context;
     start.apply(this, values);
   };
 }
@@ -213,6 +217,40 @@ async function checkFirstTouch() {
   assert.deepEqual(await inPage(() => notes.filter(note => note.wait !== 0)), [], "notes were late");
 }
 
+// Plays night 1 to the balloon with one tug, which calls for every kind of note.
+async function climbWithOneTug() {
+  for (const [across, up] of [[300, 0], [68, 165], [170, 337], [273, 165], [282, 150], [291, 165], [480, 480]]) {
+    await mouse("mousePressed", "left", 1, [".chart", across, 480 - up]);
+    await mouse("mouseReleased", "left", 0, [".chart", across, 480 - up]);
+  }
+
+  await waitFor(".ending");
+  assert.equal(await inPage(() => document.querySelectorAll(".tug").length), 1);
+}
+
+// A phone can also stop the sound later on, as it does for a call, and refuse to start it again.
+async function checkInterruption() {
+  await openWithSound(true);
+  await climbWithOneTug();
+  await until(() => notes.length > 0 && audio.state === "running", "the climb is silent");
+  await sleep(1000);
+  await inPage(async () => {
+    await audio.suspend();
+    const call = new Promise(resolve => window.hangUp = resolve);
+    audio.resume = () => call.then(() => AudioContext.prototype.resume.call(audio));
+    notes.length = 0;
+  });
+  await click(".tools :nth-child(3)");
+  await climbWithOneTug();
+  await sleep(1000);
+  await inPage(() => (hangUp(), audio.resume()));
+  await sleep(500);
+  assert.deepEqual(await inPage(() => notes), [], "notes from during a call were played after it");
+  await click(".tools :nth-child(3)");
+  await climbWithOneTug();
+  await until(() => notes.length > 0, "the sound never came back");
+}
+
 try {
   await openTab();
   await checkMenu("?night=1", [".chart", 20, 440]);
@@ -221,6 +259,7 @@ try {
   const [lantern, moon] = [await reachOf("lantern"), await reachOf("moon")];
   assert(Math.abs(lantern - 50) < 1, `the lantern reaches ${lantern} steps`);
   assert(moon > 500, `the moon reaches only ${moon} steps`);
+  await checkInterruption();
   await checkFirstTouch();
 } finally {
   chromium.kill();
