@@ -6,6 +6,9 @@ import storage
 const scale = [0, 2, 4, 7, 9]
 const lowest_hertz = 196.0
 
+// Sound takes a moment to start even when it's allowed, so a note may wait this long for it.
+const longest_wait = 100ms
+
 live setting = storage.slot("two-over-the-wall.sound", false)
 pub live is_on = @setting.value
 
@@ -37,10 +40,20 @@ fn pitch(rung: Int) -> F64 {
 
 expect [-5, 0, 3, 5].map(rung => pitch(rung).round()) == [98.0, 196.0, 294.0, 392.0]
 
-fn pluck(hertz: F64, volume: F64, seconds: F64, delay: F64 = 0.0) {
+action pluck(hertz: F64, volume: F64, seconds: F64, delay: F64 = 0.0) {
+  overlap if running
+
   if not @is_on { return }
   if @audio is none and window.supports("AudioContext") { @audio = AudioContext() }
   context = @audio else return
+
+  // A context that isn't running would keep its notes, and let them all out once it is.
+  if context.state != :running {
+    asked = Clock.monotonic()
+    await context.resume() catch _ { return }
+    if Clock.monotonic() - asked > longest_wait { return }
+  }
+
   begins = context.current_time + delay
   string = OscillatorNode(context, frequency: hertz, type: :triangle)
   fade = GainNode(context)
