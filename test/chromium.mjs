@@ -228,6 +228,21 @@ async function climbWithOneTug() {
   assert.equal(await inPage(() => document.querySelectorAll(".tug").length), 1);
 }
 
+async function checkMute() {
+  for (const isOn of [false, true]) {
+    await openWithSound(isOn);
+    await climbWithOneTug();
+    await sleep(500);
+    assert.equal(await inPage(() => notes.length > 0), isOn, `the wrong notes, with sound ${isOn ? "on" : "off"}`);
+  }
+
+  await click(`[aria-label="Sound"]`);
+  await click(".tools :nth-child(3)");
+  await inPage(() => notes.length = 0);
+  await climbWithOneTug();
+  assert.deepEqual(await inPage(() => notes), [], "notes were played after the sound was turned off");
+}
+
 // A phone can also stop the sound later on, as it does for a call, and refuse to start it again.
 async function checkInterruption() {
   await openWithSound(true);
@@ -259,6 +274,7 @@ try {
   const [lantern, moon] = [await reachOf("lantern"), await reachOf("moon")];
   assert(Math.abs(lantern - 50) < 1, `the lantern reaches ${lantern} steps`);
   assert(moon > 500, `the moon reaches only ${moon} steps`);
+  await checkMute();
   await checkInterruption();
   await checkFirstTouch();
 } finally {

@@ -3,10 +3,14 @@ import site
 import ./addresses
 import ./progress
 import ./shared { Refusal, Shared }
+import ./sound
 import ./story { Story }
 import ./workshop/workshop { Workshop }
 
 const config = site.Config { base: "./" }
+
+// Nothing goes around `pluck`, which keeps a muted page silent.
+claim never uses sound.start_note except [sound.pluck]
 
 view Page() {
   match addresses.screen() {

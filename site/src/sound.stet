@@ -43,6 +43,8 @@ expect [-5, 0, 3, 5].map(rung => pitch(rung).round()) == [98.0, 196.0, 294.0, 39
 action pluck(hertz: F64, volume: F64, seconds: F64, delay: F64 = 0.0) {
   overlap if running
 
+  claim if not old @is_on { start_note never called }
+
   if not @is_on { return }
   if @audio is none and window.supports("AudioContext") { @audio = AudioContext() }
   context = @audio else return
@@ -54,6 +56,10 @@ action pluck(hertz: F64, volume: F64, seconds: F64, delay: F64 = 0.0) {
     if Clock.monotonic() - asked > longest_wait { return }
   }
 
+  start_note(context, hertz, volume, seconds, delay)
+}
+
+fn start_note(context: AudioContext, hertz: F64, volume: F64, seconds: F64, delay: F64) {
   begins = context.current_time + delay
   string = OscillatorNode(context, frequency: hertz, type: :triangle)
   fade = GainNode(context)
