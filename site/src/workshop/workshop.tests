@@ -154,3 +154,11 @@ test "Back undoes a whole drag, and only the last" {
 
   expect tab.address() == "/?build=5_20x30_"
 }
+
+test "+ and then − leaves the corners that were placed by hand" {
+  tab = open_tab("/?build=5_30x50.40x20_")
+  tab.click("Add a bump for Pip")
+  expect tab.address() == "/?build=5_10x37.20x13.30x50.40x20_&light=moon"
+  tab.click("Remove a bump for Pip")
+  expect tab.address() == "/?build=5_30x50.40x20_&light=moon"
+}
