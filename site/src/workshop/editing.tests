@@ -1,6 +1,6 @@
 import ../rules/link
-import ../rules/plan { Plan }
-import ../rules/samples { bump, plain }
+import ../rules/plan { Height, Plan }
+import ../rules/samples { bump, plain, plan_of }
 
 type Edit = add | remove | move(index: u8, inward: i8, height: i8)
 
@@ -18,6 +18,14 @@ test "a plan builds after any edits" (edits: List<Edit>) {
 
     expect Plan { ..plain, west }.build() is not none
   }
+}
+
+test "on any side with room for a bump, + and then − changes nothing" (heights: List<Height>) {
+  before = plan_of(heights[..min(heights.size, 10)], [], 5).west
+  var corners = copy before
+  add_bump(edit corners)
+  remove_bump(edit corners)
+  expect corners == before
 }
 
 test "a bump goes in the widest slope, and a corner stops short of its neighbor" {
