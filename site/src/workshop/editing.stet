@@ -4,6 +4,18 @@ import ../scene/skyline { Wing }
 
 const bump_feet = 12
 
+// For each side, the index of the corner that was last pressed or focused, or of the outer of the
+// two that were last added. It decides which corners are marked.
+pub data Chosen { west: Size? = none, east: Size? = none }
+
+pub fn Chosen.on(self, wing: Wing) -> Size? {
+  if wing == :west { @west } else { @east }
+}
+
+pub fn Chosen.set(edit self, wing: Wing, index: Size) {
+  if wing == :west { @west = index } else { @east = index }
+}
+
 // The draft, with a change made to one of its sides.
 pub fn on_wing(take draft: Plan, wing: Wing, change: fn(edit List<Corner>)) -> Plan {
   match wing {
@@ -26,7 +38,15 @@ pub fn move_corner(edit corners: List<Corner>, index: Int, inward: Int, height: 
 pub fn can_add_bump(corners: [Corner]) -> Bool { corners.size + 2 <= max_corners }
 
 // Puts a zigzag in the widest slope, which always has room for two more corners.
-pub fn add_bump(edit corners: List<Corner>) {
+pub fn add_bump(edit corners: List<Corner>, edit chosen: Size?) {
+  // The new corners are the marked ones, so removing those leaves the side as it was.
+  claim if can_add_bump(old corners) {
+    chosen is some(at)
+      and corners.size == old corners.size + 2
+      and corners[..at] + corners[at + 2..] == old corners
+      and marked(corners, chosen) == corners[at..at + 2]
+  }
+
   if not can_add_bump(corners) { return }
   slope = plan.slopes(corners).max_by(it => it.to.inward - it.from.inward)
     else panic("a side has no slope")
@@ -34,9 +54,31 @@ pub fn add_bump(edit corners: List<Corner>) {
   third = (to.inward - from.inward) / 3
   middle = ((from.height + to.height) / 2).clamp(bump_feet, plan.summit_height - bump_feet)
   swing = if to.height >= from.height { bump_feet } else { -bump_feet }
-  corners.push(Corner { inward: from.inward + third, height: middle + swing })
-  corners.push(Corner { inward: to.inward - third, height: middle - swing })
-  corners.sort_by(corner => corner.inward)
+  at = corners.count(corner => corner.inward <= from.inward)
+  corners.insert(at, Corner { inward: from.inward + third, height: middle + swing })
+  corners.insert(at + 1, Corner { inward: to.inward - third, height: middle - swing })
+  chosen = at
 }
 
-pub fn remove_bump(edit corners: List<Corner>) { corners.truncate(max(corners.size - 2, 0)) }
+// The chosen corner and its neighbor toward the summit, or else the two innermost.
+pub fn marked(corners: [Corner], chosen: Size?) -> [Corner] {
+  claim result.size == min(corners.size, 2)
+  claim if chosen is some(at) and at + 1 < corners.size {
+    result == [corners[at], corners[at + 1]]
+  } else {
+    corners.ends_with(result)
+  }
+
+  innermost = max(corners.size - 2, 0)
+  first = min(chosen else innermost, innermost)
+  corners[first..min(first + 2, corners.size)]
+}
+
+pub fn remove_bump(edit corners: List<Corner>, edit chosen: Size?) {
+  // Every marked corner goes, and every other stays.
+  claim corners == (old corners).filter(corner => not marked(old corners, old chosen).has(corner))
+  claim chosen is none
+
+  going: List<Corner> = marked(corners, chosen.take())
+  corners.retain(corner => not going.has(corner))
+}

@@ -5,12 +5,13 @@ import ../rules/samples { bump, plain, plan_of }
 type Edit = add | remove | move(index: u8, inward: i8, height: i8)
 
 test "a plan builds after any edits" (edits: List<Edit>) {
-  var west = copy bump.west
+  var west = copy bump.west, chosen: Size? = none
   for change in edits {
     match change {
-      :add => add_bump(edit west)
-      :remove => remove_bump(edit west)
+      :add => add_bump(edit west, edit chosen)
+      :remove => remove_bump(edit west, edit chosen)
       :move(index, inward, height) if not west.is_empty() => {
+        chosen = Int(index) % west.size
         move_corner(edit west, Int(index) % west.size, inward, height)
       }
       :move(..) => {}
@@ -22,21 +23,21 @@ test "a plan builds after any edits" (edits: List<Edit>) {
 
 test "on any side with room for a bump, + and then − changes nothing" (heights: List<Height>) {
   before = plan_of(heights[..min(heights.size, 10)], [], 5).west
-  var corners = copy before
-  add_bump(edit corners)
-  remove_bump(edit corners)
+  var corners = copy before, chosen: Size? = none
+  add_bump(edit corners, edit chosen)
+  remove_bump(edit corners, edit chosen)
   expect corners == before
 }
 
 test "a bump goes in the widest slope, and a corner stops short of its neighbor" {
-  var draft = copy bump
-  add_bump(edit draft.west)
+  var draft = copy bump, chosen: Size? = none
+  add_bump(edit draft.west, edit chosen)
   move_corner(edit draft.west, 0, 30, 99)
   expect link.encode(draft) == "5_15x70.16x16.27x50.39x26_"
 }
 
 test "a side holds six bumps" {
-  var corners = List<Corner>()
-  for _ in 0..9 { add_bump(edit corners) }
+  var corners = List<Corner>(), chosen: Size? = none
+  for _ in 0..9 { add_bump(edit corners, edit chosen) }
   expect corners.size == 12
 }

@@ -5,3 +5,5 @@
 .dot { stroke: var(--paper); stroke-width: 6; pointer-events: none }
 .west .dot { fill: var(--pip) }
 .east .dot { fill: var(--bruno) }
+.marked .dot { stroke: var(--gold); stroke-width: 8 }
+.minus { stroke: var(--night); stroke-width: 9; pointer-events: none }

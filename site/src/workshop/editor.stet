@@ -7,16 +7,23 @@ import ../scene/castle { Backdrop }
 import ../scene/figures { Balloon }
 import ../scene/skyline { Wing }
 import ../shapes { Vector }
-import ./editing
+import ./editing { Chosen }
 
 // A corner can be picked up from this far away.
 const reach = 5.0 * skyline.scale
 
 data Grip { pointer: Int, wing: Wing, index: Int }
 
-pub view Editor(plan: Plan, light: Light, on.move: Plan) {
+pub view Editor(plan: Plan, light: Light, edit chosen: Chosen, on.move: Plan) {
   var grip: Grip? = none
   live places = Wing.all.flat_map(wing => wing.corners(plan).map(it => wing.place_corner(it)))
+
+  // Adding or removing a bump renumbers the corners, so a drag would go on with the wrong one.
+  task let_go {
+    restart on plan.west.size, plan.east.size
+
+    @grip = none
+  }
 
   fn move(wing: Wing, index: Int, to: (Int, Int)) {
     // Another finger may have removed this corner in the middle of a drag.
@@ -50,11 +57,14 @@ pub view Editor(plan: Plan, light: Light, on.move: Plan) {
     >
       <g transform="translate({skyline.mooring.pair()})"><Balloon is_boarded={false}/></g>
       for wing in Wing.all {
+        marked = editing.marked(wing.corners(plan), @chosen.on(wing))
         for index, corner in wing.corners(plan) key index {
           <Handle
             wing={wing}
             corner={corner}
             places={@places}
+            is_marked={marked.has(corner)}
+            on.choose={@chosen.set(wing, index)}
             on.grab={@grip = Grip { pointer: value, wing, index }}
             on.step={move(wing, index, value)}
           />
@@ -64,26 +74,45 @@ pub view Editor(plan: Plan, light: Light, on.move: Plan) {
   </div>
 }
 
-view Handle(wing: Wing, corner: Corner, places: [Vector], on.grab: Int, on.step: (Int, Int)) {
+view Handle(
+  wing: Wing,
+  corner: Corner,
+  places: [Vector],
+  is_marked: Bool,
+  on.choose,
+  on.grab: Int,
+  on.step: (Int, Int),
+) {
+  fn grab(event: PointerEvent) {
+    if event.button != 0 { return }
+    on.choose()
+    on.grab(event.id)
+  }
+
   fn press(event: KeyEvent) {
     if not is_arrow(event) { return }
     (right, up) = arrow_direction(event.key) else return
     event.prevent_default()
+    on.choose()
     on.step((corner.inward + if wing == :west { right } else { -right }, corner.height + up))
   }
 
   <g
     class="handle {wing.name}"
+    class.marked={is_marked}
     transform="translate({wing.place_corner(corner).pair()})"
     role="button"
     tabindex="0"
     aria-label="{wing.climber}’s corner, {corner.inward} ft in and {corner.height} ft up"
-    on.pointerdown={if event.button == 0 { on.grab(event.id) }}
+    aria-description={if is_marked { "Marked for removal" } else { none }}
+    on.focus={on.choose()}
+    on.pointerdown={grab(event)}
     on.pointermove={}
     on.keydown={press(event)}
   >
     <polygon class="reach" points={shapes.points(area_of(wing.place_corner(corner), places))}/>
-    <circle class="dot" r="18"/>
+    <circle class="dot" r={if is_marked { 26 } else { 18 }}/>
+    if is_marked { <path class="minus" d="M-14 0H14"/> }
   </g>
 }
 

@@ -8,21 +8,35 @@ import ../rules/inventing
 import ../rules/nights { Light }
 import ../rules/plan { Plan }
 import ../scene/skyline { Wing }
-import ./editing
+import ./editing { Chosen }
 import ./editor { Editor }
 
 // The draft is kept only in the address, and each edit is a step in the history, which Back undoes.
 pub view Workshop(plan: Plan, light: Light) {
+  var chosen = Chosen {}
   live route = plan.checked()?.route
+
+  // Back and Forward reset the marks, even between two equal drafts, or from another site.
+  task reset_marks {
+    loop {
+      await Window.wait_for(["popstate", "pageshow"])
+      @chosen = Chosen {}
+    }
+  }
 
   // Edits in a row that name the same gesture make one step, so Back undoes a whole drag.
   fn revise(draft: Plan, gesture: Str = "") {
     if draft != plan { router.step(addresses.of_draft(draft, light), name: gesture) }
   }
 
+  fn surprise() {
+    @chosen = Chosen {}
+    revise(inventing.invent(Random.below(Int.max_value())))
+  }
+
   <Book is_building={true}>
     <Heading label="Workshop" title="Build a Roof">
-      "Drag the corners and watch the maze change. Your browser’s Back undoes an edit."
+      "Drag the corners. − removes the marked ones, and your browser’s Back undoes an edit."
     </Heading>
     <div class="figures">
       <p class="verdict" class.refused={@route is none} role="status">
@@ -42,12 +56,17 @@ pub view Workshop(plan: Plan, light: Light) {
       </button>
     </div>
     <div class="picture editable">
-      <Editor plan={plan} light={light} on.move={revise(value, gesture: "corner")}/>
+      <Editor
+        plan={plan}
+        light={light}
+        chosen={edit @chosen}
+        on.move={revise(value, gesture: "corner")}
+      />
     </div>
     <div class="square"><Preview plan={plan} route={@route else []}/></div>
     <div class="caption bumps">
-      <Bumps wing={:west} plan={plan} on.change={revise(value)}/>
-      <Bumps wing={:east} plan={plan} on.change={revise(value)}/>
+      <Bumps wing={:west} plan={plan} chosen={edit @chosen.west} on.change={revise(value)}/>
+      <Bumps wing={:east} plan={plan} chosen={edit @chosen.east} on.change={revise(value)}/>
     </div>
     <div class="tools">
       <label>
@@ -68,14 +87,14 @@ pub view Workshop(plan: Plan, light: Light) {
       >
         for choice in Light.all { <option value={choice.name}>{choice.title}</option> }
       </select>
-      <button on.click={revise(inventing.invent(Random.below(Int.max_value())))}>
+      <button on.click={surprise()}>
         <Icon name={icons.dices}/>"Surprise me"
       </button>
     </div>
   </Book>
 }
 
-view Bumps(wing: Wing, plan: Plan, on.change: Plan) {
+view Bumps(wing: Wing, plan: Plan, edit chosen: Size?, on.change: Plan) {
   corners = wing.corners(plan)
 
   <div class="stepper {wing.name}">
@@ -83,7 +102,9 @@ view Bumps(wing: Wing, plan: Plan, on.change: Plan) {
       class="icon"
       aria-label="Remove a bump for {wing.climber}"
       disabled={corners.is_empty()}
-      on.click={on.change(editing.on_wing(plan, wing, editing.remove_bump))}
+      on.click={on.change(
+        editing.on_wing(plan, wing, side => editing.remove_bump(edit side, edit @chosen))
+      )}
     >
       <Icon name={icons.minus}/>
     </button>
@@ -92,7 +113,9 @@ view Bumps(wing: Wing, plan: Plan, on.change: Plan) {
       class="icon"
       aria-label="Add a bump for {wing.climber}"
       disabled={not editing.can_add_bump(corners)}
-      on.click={on.change(editing.on_wing(plan, wing, editing.add_bump))}
+      on.click={on.change(
+        editing.on_wing(plan, wing, side => editing.add_bump(edit side, edit @chosen))
+      )}
     >
       <Icon name={icons.plus}/>
     </button>

@@ -155,10 +155,100 @@ test "Back undoes a whole drag, and only the last" {
   expect tab.address() == "/?build=5_20x30_"
 }
 
-test "+ and then − leaves the corners that were placed by hand" {
+// The corners that match, as a link writes them.
+fn corners(tab: BrowserTab, selector: Str) -> List<Text> {
+  List.filled_by(tab.count(css(selector)), i => {
+    label = attribute(tab, ".handle:nth-child({i + 1} of {selector})", "aria-label")
+    label.split(' ').list().filter(word => word.to_int() is not none).join("x")
+  })
+}
+
+fn marks(tab: BrowserTab) -> (Text, Text) {
+  (corners(tab, ".marked.west").join(" "), corners(tab, ".marked.east").join(" "))
+}
+
+test "+ and then − leaves the corners that were placed by hand, and a press marks others" {
   tab = open_tab("/?build=5_30x50.40x20_")
   tab.click("Add a bump for Pip")
   expect tab.address() == "/?build=5_10x37.20x13.30x50.40x20_&light=moon"
+  expect marks(tab) == ("10x37 20x13", "")
   tab.click("Remove a bump for Pip")
   expect tab.address() == "/?build=5_30x50.40x20_&light=moon"
+  tab.back()
+  expect marks(tab) == ("30x50 40x20", "")
+  tab.point_at(css(".editor"), -300.0, -130.0)
+  tab.pointer_down()
+  tab.pointer_up()
+  expect marks(tab) == ("20x13 30x50", "")
+  tab.click("Remove a bump for Pip")
+  expect tab.address() == "/?build=5_10x37.40x20_&light=moon"
+}
+
+test "− removes just the marked corners, whichever one has the focus" {
+  (focused, marked, left) =
+    each((10, "10x10 20x20", "30x30"), (20, "20x20 30x30", "10x10"), (30, "20x20 30x30", "10x10"))
+  tab = open_tab("/?build=5_25x25_10x10.20x20.30x30")
+  tab.focus("Bruno’s corner, {focused} ft in and {focused} ft up")
+  expect marks(tab) == ("25x25", marked) and tab.count(css(".marked .minus")) == 3
+  tab.click("Remove a bump for Bruno")
+  expect tab.address() == "/?build=5_25x25_{left}&light=moon" and marks(tab) == ("25x25", left)
+  tab.click("Remove a bump for Bruno")
+  expect tab.address() == "/?build=5_25x25_&light=moon"
+}
+
+test "the marks stay through other edits, and − resets only those of its own side" {
+  tab = open_tab("/?build=5_30x50.35x30.40x20.45x50_30x50.40x20")
+  expect marks(tab) == ("40x20 45x50", "30x50 40x20")
+  tab.click("Add a bump for Bruno")
+  tab.press_in("Pip’s corner, 30 ft in and 50 ft up", "up")
+  tab.type("Slack", "7")
+  tab.type("Light", "Lantern")
+  expect marks(tab) == ("30x51 35x30", "10x37 20x13")
+  tab.click("Add a bump for Pip")
+  expect marks(tab) == ("10x37 20x13", "10x37 20x13")
+  tab.click("Remove a bump for Pip")
+  expect marks(tab) == ("40x20 45x50", "10x37 20x13")
+}
+
+test "Back, Forward, a reload and a surprise mark the two innermost corners on both sides" {
+  tab = open_tab("/?build=5_10x10.20x20.30x30_10x10.20x20.30x30")
+  for light in ["Lantern", "Pitch dark"] { tab.type("Light", light) }
+  tab.back()
+  for side in ["west", "east"] { tab.focus(css(".handle:nth-child(1 of .{side})")) }
+  expect marks(tab) == ("10x10 20x20", "10x10 20x20")
+  match each("back", "forward", "reload", "surprise") {
+    "back" => tab.back()
+    "forward" => tab.forward()
+    "reload" => tab.reload()
+    else => tab.click("Surprise me")
+  }
+
+  for side in ["west", "east"] {
+    all = corners(tab, ".handle.{side}")
+    expect corners(tab, ".marked.{side}") == all[all.size - 2..]
+  }
+}
+
+test "a corner that kept the focus through Back is marked again by a press or an arrow" {
+  tab = open_tab("/?build=5_10x10.20x20.30x30_")
+  tab.press_in("Pip’s corner, 10 ft in and 10 ft up", "up")
+  tab.back()
+  expect marks(tab).0 == "20x20 30x30"
+  if each(false, true) {
+    tab.press("down")
+    tab.press("up")
+  } else {
+    tab.finger_down(css(".editor"), -400.0, -100.0)
+  }
+
+  expect marks(tab).0 == "10x10 20x20"
+}
+
+test "removing the corner that's being dragged doesn't hand the drag to another" {
+  tab = open_tab("/?build=5_10x10.20x20.30x30.40x40_")
+  tab.point_at(css(".editor"), -400.0, -100.0)
+  tab.pointer_down()
+  tab.press_in("Remove a bump for Pip", "enter")
+  tab.point_at(css(".editor"), -400.0, -200.0)
+  expect tab.address() == "/?build=5_30x30.40x40_&light=moon"
 }
