@@ -185,3 +185,16 @@ test "a finger that rests on the margin doesn't keep another from drawing" {
   tab.finger_move(chart, 400.0, 400.0, finger: 2)
   expect pen(tab) == (60, 60) and tab.count(css(".tug")) == 0
 }
+
+test "the goal is the castle's balloon, and fills its badge, in a climb and in the workshop" {
+  tab = open_tab(each("/?night=9", "/?build=5__"))
+  for part in [".silk:nth-child(2)", ".shirt", ".basket"] {
+    expect tab.count(css(".goal {part}")) == 1
+    expect attribute(tab, ".goal {part}", "d") == attribute(tab, ".cast .balloon {part}", "d")
+  }
+
+  (badge, balloon) =
+    (tab.bounding_box(css(".goal circle")), tab.bounding_box(css(".goal .balloon")))
+  expect badge.y <= balloon.y and balloon.y + balloon.height <= badge.y + badge.height
+  expect balloon.height > badge.height * 0.8 and balloon.overlaps(badge)
+}
