@@ -19,8 +19,9 @@ polyline { fill: none; stroke-linecap: round; stroke-linejoin: round }
 .guide { stroke: currentColor; stroke-width: 1.5; stroke-dasharray: 2 5 }
 .marker { fill: currentColor; stroke: var(--paper); stroke-width: 1.5 }
 
-.origin, .goal path { fill: var(--gold) }
+.origin { fill: var(--gold) }
 .goal circle { fill: var(--night); stroke: var(--gold); stroke-width: 2 }
+.goal :global(.rigging) { stroke-width: 7 }
 
 .hint { stroke: #8f7bff; stroke-width: 5; stroke-dasharray: 0 10 }
 .line-edge { stroke: #5b2d12; stroke-width: 6 }

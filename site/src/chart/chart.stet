@@ -3,6 +3,7 @@ import ../rules/attempt { Attempt }
 import ../rules/nights { Light }
 import ../rules/plan { Plan }
 import ../rules/roof { Point, Roof, in_feet, start, summit }
+import ../scene/figures { Balloon }
 import ../shapes { Vector }
 import ./layout { place, size }
 import ./owl { Owl }
@@ -135,7 +136,7 @@ view Axes(plan: Plan) {
   <circle class="origin" r="5" transform="translate({place(start).pair()})"/>
   <g class="goal" transform="translate({place(summit).pair()})">
     <circle r={layout.badge_radius}/>
-    <path d="M-3 5C-14 -4 -8 -12 0 -12S14 -4 3 5ZM-3 7h6v5h-6Z"/>
+    <g transform="translate(0 15) scale(0.14)"><Balloon is_boarded={false}/></g>
   </g>
 }
 
