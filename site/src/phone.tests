@@ -1,0 +1,80 @@
+import test_tabs { BoundingBox, BrowserTab, css, open_blank_tab, wait }
+import ./player { stroke }
+import ./rules/nights
+import ./rules/plan { Plan }
+import ./rules/samples { checked }
+
+with test_tabs
+
+fn open_phone(address: Str, width: Int, height: Int) -> BrowserTab {
+  tab = open_blank_tab()
+  tab.add_touch_screen()
+  tab.resize(width, height)
+  tab.visit(address)
+  tab.set_frame_rate(10)
+  tab.set_reduced_motion(true)
+  tab
+}
+
+fn holds(outer: BoundingBox, inner: BoundingBox) -> Bool {
+  outer.x <= inner.x + 0.5
+    and outer.y <= inner.y + 0.5
+    and inner.x + inner.width <= outer.x + outer.width + 0.5
+    and inner.y + inner.height <= outer.y + outer.height + 0.5
+}
+
+// Every part of the climb is in the window and clear of the others. The ending's card may cover
+// the foot of the castle, and nothing else.
+fn expect_whole_climb(tab: BrowserTab, width: Int, height: Int) {
+  window = BoundingBox { x: 0.0, y: 0.0, width: F64(width), height: F64(height) }
+  fixed = ".masthead, .heading h2, .chart, .gauge, .tugs, .caption, .tools button"
+  parts = tab.bounding_boxes(css("{fixed}, .scene"))
+  sentence = tab.bounding_box(css(".heading p"))
+  expect parts.size == 11
+  expect parts.filter(part => not holds(window, part)) == []
+  expect parts.filter(part => parts.count(other => other.overlaps(part)) > 1) == []
+  expect parts.filter(part => part.overlaps(sentence)) == []
+  expect not tab.overflows_horizontally(css("html, .masthead, .gauge, .tugs, .caption"))
+  expect tab.bounding_box(css(".scene")).width >= 120.0
+  if tab.count(css(".ending")) == 0 { return }
+
+  card = tab.bounding_box(css(".ending"))
+  contents = tab.bounding_boxes(css(".ending :is(.stars, li, button, a)"))
+  expect holds(window, card) and contents.size == 6 and contents.all(part => holds(card, part))
+  expect tab.bounding_boxes(css(fixed)).filter(part => part.overlaps(card)) == []
+}
+
+// Points along the roof's own route, near enough to each other for the pen to slide between them.
+fn waypoints(plan: Plan) -> List<(Int, Int)> {
+  checked(plan).route.chunks(24).map(part => (part[part.size - 1].across, part[part.size - 1].up))
+}
+
+test "a phone shows the whole climb, and the chart stays put through three tugs and the escape" {
+  set_time_limit(120s)
+  (width, height, least) = each((844, 390, 240), (667, 375, 240), (375, 667, 240), (390, 800, 300))
+  is_linked = each(false, true)
+  plan = (nights.numbered(if is_linked { 4 } else { 8 }) else panic("there's no such night")).plan
+  address = if is_linked { "/?roof=5_14x52.28x6_14x39.25x19&light=dark" } else { "/?night=8" }
+  tab = open_phone(address, width, height)
+  chart = tab.bounding_box(css(".chart"))
+  expect_whole_climb(tab, width, height)
+  expect chart.width == chart.height and chart.width * 480.0 / 576.0 >= F64(least)
+
+  for tugs in 1..=3 {
+    stroke(tab, [(tugs * 30, tugs * 30), (480, tugs * 30)])
+    wait(1s)
+    expect tab.count(css(".tug")) == tugs and tab.bounding_box(css(".chart")) == chart
+  }
+
+  expect_whole_climb(tab, width, height)
+  while tab.is_enabled("Undo") { tab.click("Undo") }
+  player.escape(tab, waypoints(plan))
+  expect tab.has_text(css(".ending"), "The guard woke.")
+    and tab.bounding_box(css(".chart")) == chart
+  expect_whole_climb(tab, width, height)
+
+  if is_linked {
+    tab.click("Copy its link")
+    expect (tab.copied() else "").ends_with(address)
+  }
+}
