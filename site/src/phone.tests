@@ -78,3 +78,22 @@ test "a phone shows the whole climb, and the chart stays put through three tugs 
     expect (tab.copied() else "").ends_with(address)
   }
 }
+
+test "any phone shows the whole climb, either way up, whatever the caption says" {
+  set_time_limit(120s)
+  (short, long) = each((320, 568), (360, 640), (375, 812), (412, 915), (440, 956))
+  (width, height) = each((short, long), (long, short))
+  tab = open_phone("/?roof=5__", width, height)
+  chart = tab.bounding_box(css(".chart"))
+
+  // The advice at the start is the longest caption, and then come a taut rope and the ending.
+  expect_whole_climb(tab, width, height)
+  for target in [(0, 300), (480, 480)] {
+    stroke(tab, [target])
+    wait(1s)
+    expect tab.bounding_box(css(".chart")) == chart
+    expect_whole_climb(tab, width, height)
+  }
+
+  expect tab.count(css(".ending")) == 1
+}
