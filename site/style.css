@@ -74,17 +74,51 @@
   .book :is(button, .button):not(.link, .icon) { padding-inline: 0.55rem; font-size: 0.9rem }
   .masthead { min-height: 2.7rem; gap: 0 }
   .masthead h1, .heading h2 { font-size: 1.15rem }
+  .masthead h1 { line-height: 1.05; white-space: normal }
   .heading p { font-size: 0.85rem; line-height: 1.25 }
   .spread { grid-template: "heading" "picture" "caption" "square" "figures" "tools" / minmax(0, 1fr); gap: 0.3rem; padding-top: 0.3rem }
   .figures { padding-inline: 0 }
   .tools { gap: 0.3rem }
   .tools svg { display: none }
+}
 
-  /* The castle gives up room, so that it can be seen while a finger is on the chart. */
-  .picture:not(.editable) .scene { max-width: max(15rem, 33svh); margin: auto }
+/* On a phone, a climb fills the window. The chart's size depends only on the window's, and the castle
+   takes the room that's left, so new words never move the chart under a finger. */
+@media (max-width: 760px) and (orientation: portrait), (max-height: 500px) and (orientation: landscape) {
+  .climb { --room: max(100svh - 2.8rem, var(--least-room)); max-width: none; padding: 0 0.4rem }
+  .climb .masthead { height: 2.8rem; min-height: 0 }
+  .climb .spread { position: relative; height: var(--room); gap: 0.2rem 0.6rem; padding-block: 0.2rem }
+  .climb .heading h2 { font-size: 1.15rem; line-height: 1.15 }
+  .climb .heading p { position: absolute; inset: 100% 0 auto; padding-block: 0.4rem 0.8rem; text-align: center }
+  .climb .picture { container-type: size }
+  .climb .scene { width: min(100cqw, 113.9cqh); margin: auto; border-radius: 10px }
+  .climb .square { width: var(--chart); place-self: center }
+  .climb .caption { min-height: 3.45em; align-content: center; font-size: max(13px, 0.8rem); line-height: 1.15 }
+  .climb .figures { padding-inline: 0 }
+  .climb .figures p { margin-top: 0.1rem; font-size: max(13px, 0.8rem); line-height: 1.1 }
+  .climb .tools { gap: 0.3rem }
+  .climb :is(.tools, .ending) :is(button, .button) { padding-inline: 0.55rem; font-size: 0.9rem }
+  .climb :is(.tools, .ending) svg { display: none }
+}
 
-  /* The caption's height is fixed, or new words would move the chart under that finger. */
-  p.caption { height: 3.6em; align-content: center; font-size: 0.85rem; line-height: 1.2 }
+@media (max-width: 760px) and (orientation: portrait) {
+  .climb { --least-room: 31rem; --chart: min(100%, (var(--room) - 10rem) * 0.635) }
+
+  /* The readings are below the chart, so their height is fixed. */
+  .climb .spread { grid-template-rows: auto minmax(0, 1fr) auto auto 3rem auto }
+}
+
+@media (max-height: 500px) and (orientation: landscape) {
+  .climb { --least-room: 19rem; --chart: min(var(--room) - 0.4rem, 48vw) }
+
+  .climb .spread {
+    grid-template:
+      "heading square"
+      "picture square" minmax(0, 1fr)
+      "caption square"
+      "figures square"
+      "tools square" / minmax(0, 1fr) auto;
+  }
 }
 
 @media (prefers-reduced-motion: reduce) {

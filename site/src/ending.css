@@ -25,6 +25,8 @@ li.missed::before { content: "☆ " / ""; color: inherit }
   from { translate: 0 1.5rem; opacity: 0 }
 }
 
-@media (max-width: 760px) {
-  .ending { inset: auto 0 0; gap: 0.25rem; padding: 0.3rem 0.2rem 0.5rem }
+@media (max-width: 760px), (max-height: 500px) {
+  .ending { inset: auto 0 0; gap: 0.15rem; padding: 0.2rem 0.2rem 0.3rem }
+  h3 { font-size: 1.1rem; line-height: 1.2 }
+  ul { margin-bottom: 0.15rem; font-size: max(12px, 0.75rem); line-height: 1.2 }
 }

@@ -20,5 +20,5 @@ p { margin: 0.2rem 0 0; font-size: 0.92rem; text-align: center; font-variant-num
   p { line-height: 1.2 }
   .muted { display: block }
   .dot { display: none }
-  .tugs p { width: 6.2em; white-space: normal }
+  .tugs p { width: 12ch; white-space: normal }
 }

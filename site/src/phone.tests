@@ -1,7 +1,7 @@
 import test_tabs { BoundingBox, BrowserTab, css, open_blank_tab, wait }
-import ./player { stroke }
+import ./player { pen, stroke }
 import ./rules/nights
-import ./rules/plan { Plan }
+import ./rules/plan { Plan, slopes }
 import ./rules/samples { checked }
 
 with test_tabs
@@ -44,9 +44,19 @@ fn expect_whole_climb(tab: BrowserTab, width: Int, height: Int) {
   expect tab.bounding_boxes(css(fixed)).filter(part => part.overlaps(card)) == []
 }
 
-// Points along the roof's own route, near enough to each other for the pen to slide between them.
+// Points along the roof's own route that the pen can slide between: each where a climber reaches a
+// corner, and one in every 30 besides.
 fn waypoints(plan: Plan) -> List<(Int, Int)> {
-  checked(plan).route.chunks(24).map(part => (part[part.size - 1].across, part[part.size - 1].up))
+  route = checked(plan).route
+  var found = List<(Int, Int)>()
+  for i in 1..route.size {
+    (from, to) = (route[i - 1], route[i])
+    is_corner = slopes(plan.west).any(it => from.across != it.last and to.across == it.last)
+      or slopes(plan.east).any(it => from.up != it.last and to.up == it.last)
+    if is_corner or i % 30 == 0 { found.push((to.across, to.up)) }
+  }
+
+  found
 }
 
 test "a phone shows the whole climb, and the chart stays put through three tugs and the escape" {
@@ -60,15 +70,17 @@ test "a phone shows the whole climb, and the chart stays put through three tugs 
   expect_whole_climb(tab, width, height)
   expect chart.width == chart.height and chart.width * 480.0 / 576.0 >= F64(least)
 
+  route = waypoints(plan)
+  quarter = route.size / 4
   for tugs in 1..=3 {
-    stroke(tab, [(tugs * 30, tugs * 30), (480, tugs * 30)])
+    part = route[(tugs - 1) * quarter..tugs * quarter]
+    stroke(tab, [pen(tab)] + part + [(480, 0), part[quarter - 1]])
     wait(1s)
     expect tab.count(css(".tug")) == tugs and tab.bounding_box(css(".chart")) == chart
   }
 
   expect_whole_climb(tab, width, height)
-  while tab.is_enabled("Undo") { tab.click("Undo") }
-  player.escape(tab, waypoints(plan))
+  player.escape(tab, [pen(tab)] + route[3 * quarter..])
   expect tab.has_text(css(".ending"), "The guard woke.")
     and tab.bounding_box(css(".chart")) == chart
   expect_whole_climb(tab, width, height)

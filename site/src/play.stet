@@ -90,7 +90,7 @@ pub view Play(
     }
   }
 
-  <Book on.keydown={press(event)} on.keyup={@arrows.release(event.key)}>
+  <Book class="climb" on.keydown={press(event)} on.keyup={@arrows.release(event.key)}>
     heading()
     <div class="figures">
       <Gauge roof={@climbed.roof} point={@pose.point}/><Tugs count={@tugs}/>

@@ -55,7 +55,7 @@ pub view Workshop(plan: Plan, light: Light) {
         <Icon name={icons.arrow_right}/>
       </button>
     </div>
-    <div class="picture editable">
+    <div class="picture">
       <Editor
         plan={plan}
         light={light}
