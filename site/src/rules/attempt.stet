@@ -45,6 +45,8 @@ pub type Attempt {
       @climb.line == old @climb.line and @tugs == old @tugs and @hint == old @hint
     }
   }
+  // Only a pull or a key can cost a tug.
+  claim every pub method except [pull_toward, nudge] { @tugs == old @tugs }
   // The climbers have acted out the first so many steps of the line. Only time moves them on, and
   // only Undo or a replay moves them back. What's drawn meanwhile goes on the end.
   claim @playback.steps_done() < @climb.line.size
@@ -70,6 +72,7 @@ pub fn Attempt.begin_stroke(edit self) {
 pub fn Attempt.pull_toward(edit self, target: Point) {
   claim @is_over()
     or every point in @climb.line[old @climb.line.size..] { point.steps_to(summit) > 12 }
+  claim @tugs == old @tugs or @climb.tip().steps_to(target) > 14
 
   @draw(climb => {
     climb.draw_toward(target)
@@ -83,6 +86,7 @@ pub fn Attempt.pull_toward(edit self, target: Point) {
 pub fn Attempt.nudge(edit self, heading: (Int, Int)) {
   claim @is_over()
     or every point in @climb.line[old @climb.line.size..] { point.steps_to(summit) > 12 }
+  claim @tugs == old @tugs or @climb.tip() == old @climb.tip()
 
   from = @climb.tip()
   target = Point {
