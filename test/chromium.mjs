@@ -212,7 +212,7 @@ async function checkFirstTouch() {
   await send("Emulation.setTouchEmulationEnabled", { enabled: true });
   await swipe([[0, 0], [22, 55], [45, 110], [68, 165], [100, 220]]);
   await sleep(2000);
-  await swipe([[100, 220], [135, 280], [170, 337]]);
+  await swipe([[100, 220], [135, 280], [170, 337], [221, 251], [273, 165], [282, 150], [291, 165], [350, 263], [400, 347]]);
   await until(() => notes.some(note => note.wait !== null), "the second drag is silent");
   assert.deepEqual(await inPage(() => notes.filter(note => note.wait !== 0)), [], "notes were late");
 }
