@@ -111,8 +111,9 @@ pub fn Attempt.ask_owl(edit self) {
   // A hint begins at the pen, and is the first part of a route.
   spec roof = old @climb.checked.roof
   claim @is_over()
-    or (@hint.size > 1
-      and any way: List<Point> { roof.is_route(@climb.tip(), way) and @hint.is_prefix_of(way) })
+    or (@hint.size > 1 and any way: List<Point> {
+      roof.is_route(@climb.tip(), :balloon, way) and @hint.is_prefix_of(way)
+    })
 
   if @is_over() { return }
   way = way_to_summit(@climb)
@@ -155,7 +156,7 @@ fn finish_if_near(edit climb: Climb, from: Int) {
 
 // Every step can be retraced, so there's always a route from wherever the pen is.
 fn way_to_summit(climb: Climb) -> List<Point> {
-  search.to_summit(climb.roof(), climb.tip()) else panic("the climbers are cut off")
+  search.way_to(climb.roof(), climb.tip(), :balloon) else panic("the climbers are cut off")
 }
 
 pub fn Attempt.stars(self) -> Stars {

@@ -1,5 +1,6 @@
 // A plan is a roof as a person would describe it: a few corners on each side, in whole feet.
-import ./roof { Roof, Side, Spot, foot, goes_inward, last_foothold, start }
+import ./locks { Locks }
+import ./roof { Point, Roof, Side, Spot, foot, goes_inward, last_foothold }
 import ./route { CheckedRoof }
 
 pub const side_width = 50
@@ -18,7 +19,7 @@ pub type Slack = Int where 2 <= it <= 9
 pub data Corner { inward: Inward, height: Height }
 
 // Each side lists its corners from the outside in, without the start and the summit.
-pub data Plan { west: List<Corner>, east: List<Corner>, slack: Slack }
+pub data Plan { west: List<Corner>, east: List<Corner>, slack: Slack, locks: Locks = [] }
 
 pub fn Plan.new(west: [(Inward, Height)], east: [(Inward, Height)], slack: Slack) -> Plan {
   Plan {
@@ -77,12 +78,14 @@ pub fn Plan.build(self) -> Roof? {
   Roof { west: try build_side(@west), east: try build_side(@east), slack: @slack * foot }
 }
 
-// Returns none if the plan is malformed, or its roof has no complete route.
+// Returns none if the plan is malformed, or no line opens its locks and reaches the balloon.
 pub fn Plan.checked(self) -> CheckedRoof? {
   claim if result is some(checked) { checked.plan == self }
-  claim if result is none and @build() returns some(roof) { roof.is_cut_off(start) }
+  claim if result is none and @build() returns some(roof) {
+    every line: List<Point> { not route.is_complete(roof, @locks, line) }
+  }
 
-  route.check(self)
+  if route.check(self) is :offered(checked) { checked } else { none }
 }
 
 pub fn with_ends(corners: [Corner]) -> List<Corner> {

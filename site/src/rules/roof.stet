@@ -2,6 +2,7 @@
 //
 // Each side of a roof is a row of footholds, and is straight from one to the next. Everything is
 // a whole number, so the rule is exact.
+import ./locks
 
 // Both climbers start at foothold 0, and meet on the summit at this one.
 pub const last_foothold = 480
@@ -86,15 +87,25 @@ pub fn Roof.allows_step(self, from: Point, to: Point) -> Bool {
   from.steps_to(to) == 1 and @is_safe(from) and @is_safe(to)
 }
 
-// Whether a line leads from a point to the summit, by steps that the rope allows.
-pub spec fn Roof.is_route(self, from: Point, line: [Point]) -> Bool {
+// Where a line is heading.
+pub type Goal = balloon | lock(Point)
+
+pub fn Goal.is_met_at(self, point: Point) -> Bool {
+  match self {
+    :balloon => point == summit
+    :lock(lock) => locks.opens(point, lock)
+  }
+}
+
+// Whether a line leads from a point to the goal, by steps that the rope allows.
+pub spec fn Roof.is_route(self, from: Point, goal: Goal, line: [Point]) -> Bool {
   line.first() == from
-    and line.last() == summit
+    and goal.is_met_at(line[line.size - 1])
     and every i in 1..line.size { @allows_step(line[i - 1], line[i]) }
 }
 
-pub spec fn Roof.is_cut_off(self, from: Point) -> Bool {
-  every line: List<Point> { not @is_route(from, line) }
+pub spec fn Roof.is_cut_off(self, from: Point, goal: Goal) -> Bool {
+  every line: List<Point> { not @is_route(from, goal, line) }
 }
 
 // The gap as a share of the slack, which is from -1 to 1 at a safe point. This and `is_taut` are

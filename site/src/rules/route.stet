@@ -1,7 +1,8 @@
-// The check that a roof has a complete route. The search proposes one, and the small code here
-// decides, so a change to the search can't let a roof through without one.
+// The check that a roof has a complete route. The search finds each leg, and CheckedRoof's claims
+// say what the whole has to be, so a change to the search can't let a roof through without one.
+import ./locks { are_all_open, is_open }
 import ./plan { Plan }
-import ./roof { Point, Roof, start, summit }
+import ./roof { Goal, Point, Roof, start, summit }
 import ./search
 
 // Whether a line begins at the start and takes only steps that the rope allows.
@@ -19,13 +20,50 @@ pub type CheckedRoof {
   claim @plan.describes(@roof)
   claim @route.first() == start and @route.last() == summit
   claim every i in 1..@route.size { @roof.allows_step(@route[i - 1], @route[i]) }
+  claim are_all_open(@plan.locks, @route)
 
-pub fn check(plan: Plan) -> CheckedRoof? {
-  claim if result is some(checked) { checked.plan == plan }
-  claim if result is none and plan.build() returns some(built) { built.is_cut_off(start) }
+// Whether an allowed line from the start opens every lock, and ends at the balloon.
+pub spec fn is_complete(roof: Roof, locks: [Point], line: [Point]) -> Bool {
+  roof.is_route(start, :balloon, line) and are_all_open(locks, line)
+}
 
-  roof = try plan.build()
-  route = try search.to_summit(roof, start)
-  if not is_legal(roof, route) or route.last() != summit { return none }
-  CheckedRoof { plan, roof, route }
+pub type Refusal = no_way_over | out_of_reach(lock_number: Int)
+pub type Verdict = offered(CheckedRoof) | refused(Refusal)
+
+// The route visits the locks in order, apart from any that it has opened in passing.
+pub fn check(plan: Plan) -> Verdict {
+  claim if result is :offered(checked) { checked.plan == plan }
+  claim if result is :refused(refusal) and plan.build() returns some(built) {
+    match refusal {
+      :no_way_over => built.is_cut_off(start, :balloon)
+      :out_of_reach(number) => 1 <= number <= plan.locks.size
+        and built.is_cut_off(start, :lock(plan.locks[number - 1]))
+        and not built.is_cut_off(start, :balloon)
+        and every lock in plan.locks[..number - 1] { not built.is_cut_off(start, :lock(lock)) }
+    }
+  }
+
+  roof = plan.build() else return :refused(:no_way_over)
+  var route: List<Point> = [start]
+  for i, lock in plan.locks {
+    if is_open(lock, route) or lead_on(roof, edit route, :lock(lock)) { continue }
+    return :refused(
+      if lead_on(roof, edit route, :balloon) { :out_of_reach(i + 1) } else { :no_way_over }
+    )
+  }
+
+  if not lead_on(roof, edit route, :balloon) { return :refused(:no_way_over) }
+  :offered(CheckedRoof { plan, roof, route })
+}
+
+// Extends the route to the goal, and returns false if there's no way there. Every step can be
+// retraced, so it makes no difference where the route has got to.
+fn lead_on(roof: Roof, edit route: List<Point>, goal: Goal) -> Bool {
+  require is_legal(roof, route)
+  claim is_legal(roof, route) and (old route).is_prefix_of(route)
+  claim if result { roof.is_route(start, goal, route) } else { roof.is_cut_off(start, goal) }
+
+  way = search.way_to(roof, route[route.size - 1], goal) else return false
+  route.extend(way[1..])
+  true
 }

@@ -1,12 +1,12 @@
 // Finds a way through the safe region, by Dijkstra's algorithm.
-import ./roof { Point, Roof, directions, last_foothold, summit }
+import ./roof { Goal, Point, Roof, directions, last_foothold }
 
 const chart_width = last_foothold + 1
 
-// The route begins with `from`. It keeps to the middle of the safe region, so that a person can
-// follow it as a hint.
-pub fn to_summit(roof: Roof, from: Point) -> List<Point>? {
-  claim if result is some(route) { roof.is_route(from, route) } else { roof.is_cut_off(from) }
+// The way begins with `from`, and ends as soon as it meets the goal. It keeps to the middle of the
+// safe region, so that a person can follow it as a hint.
+pub fn way_to(roof: Roof, from: Point, goal: Goal) -> List<Point>? {
+  claim if result is some(way) { roof.is_route(from, goal, way) } else { roof.is_cut_off(from, goal) }
 
   var came_from = List<Point?>.filled(chart_width * chart_width, none)
   var frontier = Heap<(Int, Point)>()
@@ -16,15 +16,15 @@ pub fn to_summit(roof: Roof, from: Point) -> List<Point>? {
     invariant is_trail(roof, came_from, from)
     invariant every it: Point {
       if is_reached(came_from, it) {
-        is_waiting(frontier.items(), it) or is_explored(roof, came_from, it)
+        is_waiting(frontier.items(), it) or is_explored(roof, goal, came_from, it)
       }
     }
 
-    if point == summit { return retrace(came_from, from) }
+    if goal.is_met_at(point) { return retrace(came_from, from, point) }
     for tried, (across, up) in directions {
       invariant every it: Point {
         if is_reached(came_from, it) and it != point {
-          is_waiting(frontier.items(), it) or is_explored(roof, came_from, it)
+          is_waiting(frontier.items(), it) or is_explored(roof, goal, came_from, it)
         }
       }
 
@@ -43,11 +43,11 @@ pub fn to_summit(roof: Roof, from: Point) -> List<Point>? {
       frontier.push((cost + cost_of(roof, next), next), is_cheaper)
     }
 
-    prove is_explored(roof, came_from, point)
+    prove is_explored(roof, goal, came_from, point)
   }
 
-  prove every line: List<Point> { not roof.is_route(from, line) } by {
-    stays_reached(roof, came_from, from, line)
+  prove every line: List<Point> { not roof.is_route(from, goal, line) } by {
+    stays_reached(roof, goal, came_from, from, line)
   }
 
   none
@@ -61,9 +61,9 @@ spec fn is_waiting(frontier: [(Int, Point)], point: Point) -> Bool {
   any item in frontier { item.1 == point }
 }
 
-// The point isn't the summit, and every step from it has been taken.
-spec fn is_explored(roof: Roof, came_from: [Point?], point: Point) -> Bool {
-  point != summit and every next: Point {
+// The point doesn't meet the goal, and every step from it has been taken.
+spec fn is_explored(roof: Roof, goal: Goal, came_from: [Point?], point: Point) -> Bool {
+  not goal.is_met_at(point) and every next: Point {
     if roof.allows_step(point, next) { is_reached(came_from, next) }
   }
 }
@@ -80,16 +80,16 @@ spec fn is_trail(roof: Roof, came_from: [Point?], from: Point) -> Bool {
 }
 
 // Once all that was reached has been explored, no line gets out of it.
-proof fn stays_reached(roof: Roof, came_from: [Point?], from: Point, line: [Point]) {
+proof fn stays_reached(roof: Roof, goal: Goal, came_from: [Point?], from: Point, line: [Point]) {
   require is_reached(came_from, from)
   require every it: Point {
-    if is_reached(came_from, it) { is_explored(roof, came_from, it) }
+    if is_reached(came_from, it) { is_explored(roof, goal, came_from, it) }
   }
 
-  claim not roof.is_route(from, line)
+  claim not roof.is_route(from, goal, line)
 
-  if line.size > 1 and roof.is_route(from, line) {
-    stays_reached(roof, came_from, line[1], line[1..])
+  if line.size > 1 and roof.is_route(from, goal, line) {
+    stays_reached(roof, goal, came_from, line[1], line[1..])
   }
 }
 
@@ -99,15 +99,15 @@ fn cost_of(roof: Roof, point: Point) -> Int { roof.slack + 4 * roof.gap(point).a
 
 fn is_cheaper(a: (Int, Point), b: (Int, Point)) -> Bool { a.0 < b.0 }
 
-fn retrace(came_from: [Point?], from: Point) -> List<Point> {
-  claim result.first() == from and result.last() == summit
+fn retrace(came_from: [Point?], from: Point, to: Point) -> List<Point> {
+  claim result.first() == from and result.last() == to
   claim every i in 1..result.size {
     result[i] != from and came_from.get(cell(result[i])) == some(some(result[i - 1]))
   }
 
-  var route: List<Point> = [summit], point = summit
+  var route: List<Point> = [to], point = to
   while point != from {
-    invariant route.first() == summit and route.last() == point
+    invariant route.first() == to and route.last() == point
     invariant every i in 1..route.size {
       route[i - 1] != from and came_from.get(cell(route[i - 1])) == some(some(route[i]))
     }
