@@ -1,6 +1,7 @@
 // One try at a roof. This turns a hand's movements into steps, and keeps them for Undo.
 import extra/undo
 import ./climb { Climb }
+import ./locks { are_all_open, unchained_at }
 import ./playback { Playback, Pose }
 import ./roof { Point, last_foothold, start, summit }
 import ./route { CheckedRoof }
@@ -10,7 +11,7 @@ import ./search
 // further off could drag it through half the maze.
 const sliding_reach = 40
 
-// A line that comes this near the summit is finished for the player.
+// Once every lock is open, a line that comes this near the summit is finished for the player.
 const summit_reach = 12
 
 // Brushing an edge is free, but a pointer that's more than this far past it tugs the rope.
@@ -41,7 +42,7 @@ pub type Attempt {
   claim every pub method { (old @tugs).is_prefix_of(@tugs) }
   claim every pub method except [ask_owl] { @hint == old @hint }
   claim every pub method {
-    if old @climb.line.last() == summit {
+    if old @is_over() {
       @climb.line == old @climb.line and @tugs == old @tugs and @hint == old @hint
     }
   }
@@ -70,8 +71,7 @@ pub fn Attempt.begin_stroke(edit self) {
 }
 
 pub fn Attempt.pull_toward(edit self, target: Point) {
-  claim @is_over()
-    or every point in @climb.line[old @climb.line.size..] { point.steps_to(summit) > 12 }
+  claim @is_over() or keeps_clear(@climb, old @climb.line.size)
   claim @tugs == old @tugs or @climb.tip().steps_to(target) > 14
 
   @draw(climb => {
@@ -84,8 +84,7 @@ pub fn Attempt.pull_toward(edit self, target: Point) {
 
 // Takes one step for the arrow keys. If only one of the climbers can go, the other waits.
 pub fn Attempt.nudge(edit self, heading: (Int, Int)) {
-  claim @is_over()
-    or every point in @climb.line[old @climb.line.size..] { point.steps_to(summit) > 12 }
+  claim @is_over() or keeps_clear(@climb, old @climb.line.size)
   claim @tugs == old @tugs or @climb.tip() == old @climb.tip()
 
   from = @climb.tip()
@@ -134,14 +133,29 @@ fn Attempt.draw(edit self, extend: fn(edit Climb)) {
   }
 }
 
+// No point of `line[from..]` is within 12 steps of the summit, unless a lock was still shut there.
+spec fn keeps_clear(climb: Climb, from: Int) -> Bool {
+  every i in from..climb.line.size {
+    climb.line[i].steps_to(summit) > 12 or not are_all_open(climb.locks(), climb.line[..=i])
+  }
+}
+
 // A quick hand can sweep past the balloon, so this tries each point of `line[from..]`.
 fn finish_if_near(edit climb: Climb, from: Int) {
   require 0 <= from < climb.line.size
-  claim climb.is_over() or every point in climb.line[from..] { point.steps_to(summit) > 12 }
+  claim climb.is_over() or keeps_clear(climb, from)
+
+  // A line is never finished from a point at which a lock was shut, or that's any further off.
+  claim climb.line == old climb.line or any i in from..old climb.line.size {
+    (old climb.line)[..=i].is_prefix_of(climb.line)
+      and climb.line[i].steps_to(summit) <= 12
+      and are_all_open(climb.locks(), climb.line[..=i])
+  }
 
   if climb.is_over() { return }
-  near = climb.line[from..].find_where(point => point.steps_to(summit) <= summit_reach) else return
-  climb.cut_to(from + near + 1)
+  first = max(from, unchained_at(climb.locks(), climb.line) else return)
+  near = climb.line[first..].find_where(point => point.steps_to(summit) <= summit_reach) else return
+  climb.cut_to(first + near + 1)
   climb.slide_toward(summit)
   if climb.is_over() { return }
 
@@ -160,7 +174,15 @@ fn way_to_summit(climb: Climb) -> List<Point> {
 }
 
 pub fn Attempt.stars(self) -> Stars {
-  claim (result > 0) == (@climb.line.last() == summit)
+  // This spells out the locks' rule, so that a slip in locks.stet can't change both.
+  spec opens_every_lock = every lock in @climb.checked.plan.locks {
+    any point in @climb.line {
+      (point.across - lock.across).abs() <= 8 and (point.up - lock.up).abs() <= 8
+    }
+  }
+
+  claim (result > 0) == (@climb.line.last() == summit and opens_every_lock)
+  claim (result > 0) == @is_over()
   claim if result > 0 { 3 - result == Int(@tugs.size >= 3) + Int(@hint.size > 0) }
 
   if not @is_over() { return 0 }

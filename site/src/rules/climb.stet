@@ -1,5 +1,6 @@
 // The player's line on the chart. Whatever the page does to it, it stays a legal line.
-import ./roof { Point, Roof, directions, start, summit }
+import ./locks { is_escape }
+import ./roof { Point, Roof, directions, start }
 import ./route { CheckedRoof }
 
 // The roof is shared, so a copy of a climb is only as large as its line.
@@ -19,8 +20,9 @@ pub fn Climb.new(take checked: CheckedRoof) -> Climb {
 }
 
 pub fn Climb.roof(self) -> read Roof { @checked.roof }
+pub fn Climb.locks(self) -> [Point] { @checked.plan.locks }
 pub fn Climb.tip(self) -> Point { @line[@line.size - 1] }
-pub fn Climb.is_over(self) -> Bool { @tip() == summit }
+pub fn Climb.is_over(self) -> Bool { is_escape(@locks(), @line) }
 
 // This is the only way that a line grows.
 pub fn Climb.step(edit self, to: Point) -> Bool {
@@ -41,7 +43,7 @@ pub fn Climb.cut_to(edit self, points: Int) {
 
 // Draws a straight line toward the target, and stops where the rope first refuses.
 pub fn Climb.draw_toward(edit self, target: Point) {
-  // The pen stops short only at the summit, or where its next step would part the climbers.
+  // The pen stops short only at an escape, or where its next step would part the climbers.
   claim @tip() == target or @is_over() or any next: Point {
     @tip().steps_to(next) == 1
       and next.steps_to(target) < @tip().steps_to(target)

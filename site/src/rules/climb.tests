@@ -1,4 +1,5 @@
 import ./plan { Height, Plan }
+import ./roof { summit }
 import ./samples { at, bump, checked, plain, plan_of }
 
 test "a line stops at the last point that the rope allows" {

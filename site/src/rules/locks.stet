@@ -1,6 +1,6 @@
 // The locks that chain the balloon. Each is a pair of levers, one on each side of the roof, so it's
 // one point of the chart.
-import ./roof { Point }
+import ./roof { Point, summit }
 
 pub const max_locks = 3
 
@@ -21,4 +21,23 @@ pub fn is_open(lock: Point, line: [Point]) -> Bool { line.any(point => opens(poi
 
 pub fn are_all_open(locks: [Point], line: [Point]) -> Bool {
   locks.all(lock => is_open(lock, line))
+}
+
+// While a lock is shut, the summit is an ordinary point.
+pub fn is_escape(locks: [Point], line: [Point]) -> Bool {
+  line.last() == summit and are_all_open(locks, line)
+}
+
+// The index of the point that opens the last lock, which is 0 if there are no locks.
+pub fn unchained_at(locks: [Point], line: [Point]) -> Size? {
+  claim every i in 0..line.size {
+    are_all_open(locks, line[..=i]) == (result is some(at) and at <= i)
+  }
+
+  var latest: Size = 0
+  for lock in locks {
+    latest = max(latest, try line.find_where(point => opens(point, lock)))
+  }
+
+  latest
 }

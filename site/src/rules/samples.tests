@@ -1,4 +1,5 @@
 // Roofs that are simple enough to work out by hand.
+import ./locks { Locks }
 import ./plan { Corner, Height, Plan, Slack, max_corners }
 import ./roof { Point, Progress, Roof }
 import ./route { CheckedRoof }
@@ -16,6 +17,8 @@ pub const moat = Plan([(10, -8)], [], 5)
 pub fn built(plan: Plan) -> Roof { plan.build() else panic("the plan is malformed") }
 
 pub fn checked(plan: Plan) -> CheckedRoof { plan.checked() else panic("there is no route") }
+
+pub fn chained(locks: Locks) -> CheckedRoof { checked(Plan { ..plain, locks }) }
 
 pub fn at(across: Progress, up: Progress) -> Point { Point { across, up } }
 
