@@ -1,11 +1,11 @@
 // One try at a roof. This turns a hand's movements into steps, and keeps them for Undo.
 import extra/undo
 import ./climb { Climb }
+import ./hints
 import ./locks { are_all_open, unchained_at }
 import ./playback { Playback, Pose }
 import ./roof { Point, last_foothold, start, summit }
 import ./route { CheckedRoof }
-import ./search
 
 // The pen slides along an edge only while the pointer is this near, in steps. A pointer that's
 // further off could drag it through half the maze.
@@ -24,7 +24,6 @@ const nudges_to_tug = 45
 const tug_spacing = 36
 
 pub const tugs_to_wake = 3
-const hint_steps = 160
 
 pub type Stars = Int where 0 <= it <= 3
 
@@ -107,16 +106,9 @@ fn Attempt.tug(edit self) {
 
 // The owl shows the next part of a route from wherever the pen is.
 pub fn Attempt.ask_owl(edit self) {
-  // A hint begins at the pen, and is the first part of a route.
-  spec roof = old @climb.checked.roof
-  claim @is_over()
-    or (@hint.size > 1 and any way: List<Point> {
-      roof.is_route(@climb.tip(), :balloon, way) and @hint.is_prefix_of(way)
-    })
+  claim @is_over() or hints.is_hint(@climb, @hint)
 
-  if @is_over() { return }
-  way = way_to_summit(@climb)
-  @hint = way[..min(way.size, hint_steps + 1)]
+  if not @is_over() { @hint = hints.hint_for(@climb) }
 }
 
 pub fn Attempt.has_asked_owl(self) -> Bool { not @hint.is_empty() }
@@ -160,17 +152,12 @@ fn finish_if_near(edit climb: Climb, from: Int) {
   if climb.is_over() { return }
 
   // On a roof that a player built, a last dip can block the direct way.
-  way = way_to_summit(climb)
+  way = hints.way(climb.roof(), climb.tip(), :balloon)
   for i in 1..way.size {
     invariant climb.is_over() or climb.tip() == way[i - 1]
 
     _ = climb.step(way[i])
   }
-}
-
-// Every step can be retraced, so there's always a route from wherever the pen is.
-fn way_to_summit(climb: Climb) -> List<Point> {
-  search.way_to(climb.roof(), climb.tip(), :balloon) else panic("the climbers are cut off")
 }
 
 pub fn Attempt.stars(self) -> Stars {

@@ -3,9 +3,11 @@ import ./roof { Goal, Point, Roof, directions, last_foothold }
 
 const chart_width = last_foothold + 1
 
-// The way begins with `from`, and ends as soon as it meets the goal. It keeps to the middle of the
-// safe region, so that a person can follow it as a hint.
-pub fn way_to(roof: Roof, from: Point, goal: Goal) -> List<Point>? {
+// A gentle way keeps to the middle of the safe region, so that a person can follow it as a hint.
+pub type Manner = gentle | shortest
+
+// The way begins with `from`, and ends as soon as it meets the goal.
+pub fn way_to(roof: Roof, from: Point, goal: Goal, manner: Manner = :gentle) -> List<Point>? {
   claim if result is some(way) { roof.is_route(from, goal, way) } else { roof.is_cut_off(from, goal) }
 
   var came_from = List<Point?>.filled(chart_width * chart_width, none)
@@ -40,7 +42,7 @@ pub fn way_to(roof: Roof, from: Point, goal: Goal) -> List<Point>? {
 
       // A point costs the same from every side, so the first way to it is the cheapest.
       came_from[cell(next)] = point
-      frontier.push((cost + cost_of(roof, next), next), is_cheaper)
+      frontier.push((cost + cost_of(roof, next, manner), next), is_cheaper)
     }
 
     prove is_explored(roof, goal, came_from, point)
@@ -95,7 +97,12 @@ proof fn stays_reached(roof: Roof, goal: Goal, came_from: [Point?], from: Point,
 
 fn cell(point: Point) -> Int { point.up * chart_width + point.across }
 
-fn cost_of(roof: Roof, point: Point) -> Int { roof.slack + 4 * roof.gap(point).abs() }
+fn cost_of(roof: Roof, point: Point, manner: Manner) -> Int {
+  match manner {
+    :gentle => roof.slack + 4 * roof.gap(point).abs()
+    :shortest => 1
+  }
+}
 
 fn is_cheaper(a: (Int, Point), b: (Int, Point)) -> Bool { a.0 < b.0 }
 
