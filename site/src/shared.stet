@@ -7,12 +7,13 @@ import ./new_roof { NewRoofButton }
 import ./play { Play }
 import ./rules/nights { Light }
 import ./rules/plan { Plan }
+import ./rules/route
 
 pub view Shared(plan: Plan, light: Light) {
-  live checked = plan.checked()
+  live verdict = route.check(plan)
 
-  if @checked is some(roof) {
-    <Play light={light} checked={roof} on.escape={}>
+  match @verdict {
+    :offered(roof) => <Play light={light} checked={roof} on.escape={}>
       view heading() {
         <Heading label={light.title} title="An Uncharted Roof">
           "It’s on no map. "
@@ -24,10 +25,13 @@ pub view Shared(plan: Plan, light: Light) {
       }
       view onward() { <NewRoofButton light={light}/> }
     </Play>
-  } else {
-    <Refusal
+    :refused(:no_way_over) => <Refusal
       title="There’s no way over this roof"
       reason="No line keeps the climbers level all the way to the balloon."
+    />
+    :refused(:out_of_reach(number)) => <Refusal
+      title="Lock {number} is out of reach."
+      reason="No line comes near enough to open it, so the balloon would stay chained."
     />
   }
 }

@@ -66,3 +66,45 @@ test "going back from one linked roof to another changes the rope's rule with th
   wait(500ms)
   expect player.pen(tab) == (16, 0)
 }
+
+test "a link is refused for its lowest lock that's out of reach, and so is a draft" {
+  night_16 = "5_9x46.20x0.31x34.39x16_12x32.23x14.34x48.41x30"
+  tab = open_tab("/?roof=5__&locks=200x256")
+  expect tab.count(css(".pen")) == 1
+  for (query, words) in [
+    ("5__&locks=200x257", "Lock 1 is out of reach."),
+    ("{night_16}&locks=115x432.320x374", "Lock 2 is out of reach."),
+    ("5__&locks=9x9.0x480.480x0", "Lock 2 is out of reach."),
+  ] {
+    tab.visit("/?roof={query}")
+    expect tab.texts(css("h2")) == [words] and tab.count(css(".chart")) == 0
+    tab.visit("/?build={query}")
+    expect tab.texts(css(".verdict")) == [words] and tab.is_disabled("Climb it")
+  }
+
+  tab.visit("/?roof=5_10x-8_&locks=0x480")
+  expect tab.texts(css("h2")) == ["There’s no way over this roof"]
+}
+
+test "locks that are malformed tear a link to a roof or a draft" {
+  tab = open_tab("/?{each("roof", "build")}=5__&locks={each("481x0", "200", "1x1.2x2.3x3.4x4")}")
+  expect tab.texts(css("h2")) == ["This link is torn"]
+}
+
+test "copying, rebuilding and Climb it keep the locks, and empty ones leave the link as it was" {
+  (given, kept) = each(("400x425.175x200", "&locks=400x425.175x200"), ("", ""))
+  tab = open_tab("/?roof=5__&locks={given}")
+  tab.click("Copy its link")
+  expect (tab.copied() else "").ends_with("/?roof=5__&locks={given}")
+  tab.click("rebuild it")
+  expect tab.address() == "/?build=5__{kept}&light=moon"
+  tab.click("Climb it")
+  expect tab.address() == "/?roof=5__{kept}&light=moon"
+}
+
+test "the roof after one with locks has none" {
+  tab = open_tab("/?roof=5__&locks=200x216")
+  player.escape(tab, [(480, 480)])
+  tab.click("Another roof")
+  expect not tab.address().contains("locks") and not tab.address().contains("5__")
+}

@@ -7,6 +7,7 @@ import ../chart/chart { Preview }
 import ../rules/inventing
 import ../rules/nights { Light }
 import ../rules/plan { Plan }
+import ../rules/route { Verdict, check }
 import ../scene/skyline { Wing }
 import ./editing { Chosen }
 import ./editor { Editor }
@@ -14,7 +15,8 @@ import ./editor { Editor }
 // The draft is kept only in the address, and each edit is a step in the history, which Back undoes.
 pub view Workshop(plan: Plan, light: Light) {
   var chosen = Chosen {}
-  live route = plan.checked()?.route
+  live verdict = check(plan)
+  live route = if @verdict is :offered(checked) { some(checked.route) } else { none }
 
   // Back and Forward reset the marks, even between two equal drafts, or from another site.
   task reset_marks {
@@ -39,13 +41,7 @@ pub view Workshop(plan: Plan, light: Light) {
       "Drag the corners. − removes the marked ones, and your browser’s Back undoes an edit."
     </Heading>
     <div class="figures">
-      <p class="verdict" class.refused={@route is none} role="status">
-        if @route is none {
-          "There’s no way over. Lower a spire, raise a gutter or add slack."
-        } else {
-          "Checked: there’s a way over."
-        }
-      </p>
+      <p class="verdict" class.refused={@route is none} role="status">{describe(@verdict)}</p>
       <button
         class="primary"
         disabled={@route is none}
@@ -92,6 +88,14 @@ pub view Workshop(plan: Plan, light: Light) {
       </button>
     </div>
   </Book>
+}
+
+fn describe(verdict: Verdict) -> Text {
+  match verdict {
+    :offered(_) => "Checked: there’s a way over."
+    :refused(:no_way_over) => "There’s no way over. Lower a spire, raise a gutter or add slack."
+    :refused(:out_of_reach(number)) => "Lock {number} is out of reach."
+  }
 }
 
 view Bumps(wing: Wing, plan: Plan, edit chosen: Size?, on.change: Plan) {
