@@ -9,6 +9,8 @@
   --pip: #ff8f78;
   --bruno: #62d6cb;
   --alarm: #ff5d6c;
+  --shut: #b3283c;
+  --open: #8fe08a;
   --faint: #b4b6e2;
   --panel: #1f2149;
   --edge: #43477f;

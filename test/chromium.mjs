@@ -171,13 +171,14 @@ async function checkJumpBetweenDrafts() {
 }
 
 // Runs before the page's own code, and keeps each note that's started. `wait` is how long the note
-// was left waiting for the sound to run, in milliseconds.
+// was left waiting for the sound to run, in milliseconds, and `delay` is how far ahead it was set, in
+// seconds.
 function recordNotes() {
   window.notes = [];
   const start = OscillatorNode.prototype.start;
   OscillatorNode.prototype.start = function (...values) {
     const asked = performance.now();
-    const note = { wait: this.context.state === "running" ? 0 : null };
+    const note = { wait: this.context.state === "running" ? 0 : null, delay: values[0] - this.context.currentTime };
     this.context.addEventListener("statechange", () => note.wait ??= performance.now() - asked);
     notes.push(note);
     window.audio = this.context;
@@ -243,6 +244,19 @@ async function checkMute() {
   assert.deepEqual(await inPage(() => notes), [], "notes were played after the sound was turned off");
 }
 
+// Only the last note of a fanfare is started over half a second ahead.
+async function checkFanfare() {
+  await openWithSound(true);
+  await open("?roof=5__&locks=440x470", ".chart .pen");
+  for (const [across, up, shown, fanfares] of [[480, 480, ".climber.west[transform='translate(0.0,-600.0)']", 0], [440, 470, ".lever.open", 0], [480, 480, ".ending", 1]]) {
+    await mouse("mousePressed", "left", 1, [".chart", across, 480 - up]);
+    await mouse("mouseReleased", "left", 0, [".chart", across, 480 - up]);
+    await waitFor(shown);
+    await sleep(500);
+    assert.equal(await inPage(() => notes.filter(note => note.delay > 0.5).length), fanfares, `the wrong fanfares by ${shown}`);
+  }
+}
+
 // A phone can also stop the sound later on, as it does for a call, and refuse to start it again.
 async function checkInterruption() {
   await openWithSound(true);
@@ -275,6 +289,7 @@ try {
   assert(Math.abs(lantern - 50) < 1, `the lantern reaches ${lantern} steps`);
   assert(moon > 500, `the moon reaches only ${moon} steps`);
   await checkMute();
+  await checkFanfare();
   await checkInterruption();
   await checkFirstTouch();
 } finally {

@@ -6,7 +6,8 @@ import ./rules/roof { start, summit }
 pub fn describe(attempt: Attempt, light: Light) -> Text {
   pose = attempt.pose()
   roof = attempt.climb.roof()
-  if pose.point == summit { return "They tumbled into the basket, and cut the line." }
+  if pose.has_escaped() { return "They tumbled into the basket, and cut the line." }
+  if pose.point == summit { return "The balloon is still chained." }
   if pose.point == start { return advice(light) }
   if not roof.is_taut(pose.point) {
     if pose.is_east_waiting { return alone("Pip", pose.is_west_retreating, "Bruno") }

@@ -1,5 +1,5 @@
 import ./rules/roof { Point, directions }
-import ./rules/samples { at, checked, plain }
+import ./rules/samples { at, chained, checked, plain }
 
 type Direction = Int where 0 <= it < 8
 type LegLength = Int where 1 <= it <= 12
@@ -59,4 +59,18 @@ test "the start, the summit and a taut rope come before who is waiting" {
   expect caption_after([at(20, 0), start]).starts_with("The path is hidden.")
   expect caption_after([at(460, 480), summit]).starts_with("They tumbled into the basket")
   expect caption_after([at(40, 0)]).starts_with("The rope is taut!")
+}
+
+test "the balloon is still chained at a first visit, though the finished line opens the lock later" {
+  var attempt = Attempt(chained([at(460, 480)])), captions = List<Text>()
+  for target in [summit, at(450, 480)] { attempt.pull_toward(target) }
+  expect attempt.is_over()
+  attempt.replay()
+  while attempt.is_acting() {
+    attempt.act(1.0 / 190.0)
+    if attempt.pose().point == summit { captions.push(describe(attempt, :moon)) }
+  }
+
+  expect captions
+    == ["The balloon is still chained.", "They tumbled into the basket, and cut the line."]
 }

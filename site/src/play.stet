@@ -10,7 +10,6 @@ import ./gauge { Gauge, Tugs }
 import ./narration
 import ./rules/attempt { Attempt, Stars }
 import ./rules/nights { Light }
-import ./rules/roof { summit }
 import ./rules/route { CheckedRoof }
 import ./scene/scene { Scene }
 import ./soundtrack { Soundtrack }
@@ -97,14 +96,14 @@ pub view Play(
     </div>
     <div class="picture">
       <Scene checked={@climbed} light={light} pose={@pose} tugs={@tugs}/>
-      if @pose.point == summit {
+      if @pose.has_escaped() {
         <Ending attempt={@attempt} on.replay={@attempt.replay()}>onward()</Ending>
       }
     </div>
     <div class="square"><Chart light={light} attempt={edit @attempt} grip={edit @grip}/></div>
     <p class="caption" role="status">{narration.describe(@attempt, light)}</p>
     <Tools attempt={@attempt} on.run={run(value)}/>
-    <Soundtrack roof={@climbed.roof} point={@pose.point} tugs={@tugs}/>
+    <Soundtrack roof={@climbed.roof} point={@pose.point} tugs={@tugs} has_escaped={@pose.has_escaped()}/>
   </Book>
 }
 

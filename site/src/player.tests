@@ -33,6 +33,11 @@ pub fn stroke(tab: BrowserTab, points: [(Int, Int)]) {
   tab.pointer_up()
 }
 
+// Clicks each point in turn.
+pub fn clicks(tab: BrowserTab, points: [(Int, Int)]) {
+  for place in points { stroke(tab, [place]) }
+}
+
 // Routes for two nights, worked out by hand from the heights of their corners.
 pub const gatehouse_route = [(68, 165), (170, 337), (273, 165), (282, 150), (291, 165), (480, 480)]
 pub const dovecote_route = [(183, 87), (355, 174), (116, 295), (183, 327), (480, 480)]

@@ -1,10 +1,10 @@
 // Plays the sounds of a climb, and draws nothing.
-import ./rules/roof { Point, Roof, foot, start, summit }
+import ./rules/roof { Point, Roof, foot, start }
 import ./sound
 
 const rung_height = 5 * foot
 
-pub view Soundtrack(roof: Roof, point: Point, tugs: Int) {
+pub view Soundtrack(roof: Roof, point: Point, tugs: Int, has_escaped: Bool) {
   live rung = roof.positions(point).0.height / rung_height
 
   task footsteps {
@@ -20,7 +20,7 @@ pub view Soundtrack(roof: Roof, point: Point, tugs: Int) {
   }
 
   task finale {
-    run while point == summit
+    run while has_escaped
 
     sound.fanfare()
   }

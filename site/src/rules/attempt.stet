@@ -2,7 +2,7 @@
 import extra/undo
 import ./climb { Climb }
 import ./hints
-import ./locks { are_all_open, unchained_at }
+import ./locks { are_all_open, is_open, unchained_at }
 import ./playback { Playback, Pose }
 import ./roof { Point, last_foothold, start, summit }
 import ./route { CheckedRoof }
@@ -217,7 +217,14 @@ pub fn Attempt.pose(self) -> Pose {
   claim @climb.line.has(result.point) and (west.height - east.height).abs() <= roof.slack
   claim @is_acting() or @climb.line.last() == result.point
 
-  Pose(@playback.acted(@climb.line))
+  // A lever is pulled just when they've acted out its step, and they get away only on an escape.
+  spec acted = @climb.line[..=@steps_acted()]
+  claim result.opened.size == @climb.locks().size
+  claim every i, lock in @climb.locks() { result.opened[i] == is_open(lock, acted) }
+  claim if result.has_escaped() { @stars() > 0 }
+  claim if @is_over() and not @is_acting() { result.has_escaped() }
+
+  Pose(@playback.acted(@climb.line), @climb.locks())
 }
 
 pub fn Attempt.is_acting(self) -> Bool { @playback.is_behind(@climb.line) }

@@ -1,5 +1,6 @@
 // How far the climbers have got in acting out a line. They're always on one of its points.
-import ./roof { Point }
+import ./locks { is_open }
+import ./roof { Point, summit }
 
 const replay_steps_a_second = 190.0
 const chase_steps_a_second = 360.0
@@ -41,16 +42,21 @@ const tremor = 3
 // A climber who hasn't moved in this many steps is waiting.
 const steps_to_wait = 10
 
-// Where the climbers stand at the end of a line, which way each last moved, and who is waiting.
+// Where the climbers stand at the end of a line, which way each last moved, who is waiting, and
+// which locks they've opened.
 pub data Pose {
   point: Point,
   is_west_retreating: Bool,
   is_east_retreating: Bool,
   is_west_waiting: Bool,
   is_east_waiting: Bool,
+  opened: List<Bool>,
 }
 
-pub fn Pose.new(line: [Point]) -> Pose {
+pub fn Pose.is_chained(self) -> Bool { @opened.has(false) }
+pub fn Pose.has_escaped(self) -> Bool { @point == summit and not @is_chained() }
+
+pub fn Pose.new(line: [Point], locks: [Point]) -> Pose {
   point = line[line.size - 1]
   recent = line[max(line.size - 1 - steps_to_wait, 0)..]
   west_before =
@@ -62,5 +68,6 @@ pub fn Pose.new(line: [Point]) -> Pose {
     is_east_retreating: east_before.up > point.up,
     is_west_waiting: recent.all(earlier => earlier.across == point.across),
     is_east_waiting: recent.all(earlier => earlier.up == point.up),
+    opened: locks.map(lock => is_open(lock, line)),
   }
 }

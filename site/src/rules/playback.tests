@@ -18,12 +18,13 @@ test "a replay keeps its pace over short frames, and the chase speeds up on a lo
 }
 
 test "a climber who waits or wobbles keeps facing the way that they last went" {
-  pose = Pose([at(0, 0), at(10, 10), at(20, 0), at(30, 0), at(28, 2)])
+  pose = Pose([at(0, 0), at(10, 10), at(20, 0), at(30, 0), at(28, 2)], [])
   expect pose == Pose {
     point: at(28, 2),
     is_west_retreating: false,
     is_east_retreating: true,
     is_west_waiting: false,
     is_east_waiting: false,
+    opened: [],
   }
 }

@@ -3,12 +3,13 @@ import math { pi }
 import ../rules/attempt { tugs_to_wake }
 import ../rules/nights { Light }
 import ../rules/playback { Pose }
-import ../rules/roof { Point, Progress, Roof, Side, in_feet, last_foothold, summit }
+import ../rules/roof { Point, Progress, Roof, Side, in_feet, last_foothold }
 import ../rules/route { CheckedRoof }
 import ../shapes { Vector }
 import ./castle { Backdrop }
 import ./figures { Balloon, Prisoner }
 import ./guard { Guard }
+import ./levers { Chain, Levers }
 import ./skyline { Wing }
 
 const waist = Vector(0.0, -38.0)
@@ -26,8 +27,12 @@ pub view Scene(checked: CheckedRoof, light: Light, pose: Pose, tugs: Int) {
       aria-label="Pip and Bruno on the castle’s roof"
     >
       <Guard tugs={tugs}/>
-      <g transform="translate({skyline.mooring.pair()})"><Balloon is_boarded={point == summit}/></g>
-      if point != summit {
+      <g transform="translate({skyline.mooring.pair()})">
+        <Balloon is_boarded={pose.has_escaped()}/>
+        if pose.is_chained() { <Chain/> }
+      </g>
+      <Levers roof={roof} locks={checked.plan.locks} opened={pose.opened}/>
+      if not pose.has_escaped() {
         is_taut = roof.is_taut(point)
         <Rope roof={roof} point={point}/>
         <Climber
