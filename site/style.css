@@ -97,6 +97,7 @@
   .climb .square { width: var(--chart); place-self: center }
   .climb .caption { min-height: 3.45em; align-content: center; font-size: max(13px, 0.8rem); line-height: 1.15 }
   .climb .figures { padding-inline: 0 }
+  .climb .figures:has(.locks) { gap: 0.4rem }
   .climb .figures p { margin-top: 0.1rem; font-size: max(13px, 0.8rem); line-height: 1.1 }
   .climb .tools { gap: 0.3rem }
   .climb :is(.tools, .ending) :is(button, .button) { padding-inline: 0.55rem; font-size: 0.9rem }

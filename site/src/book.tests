@@ -13,6 +13,13 @@ test "the arrows don't move the climbers behind the help, and work again once it
   expect pen(tab) == (1, 0)
 }
 
+test "How to play explains locks" {
+  tab = open_tab("/")
+  tab.click("How to play")
+  expect tab.has_text(role(:dialog), "Each lock is a pair of levers")
+  expect tab.has_text(role(:dialog), "within 8 steps of it")
+}
+
 test "an arrow that's let go behind a dialog doesn't stay held" {
   tab = open_tab("/")
   tab.key_down("up")
@@ -62,7 +69,7 @@ test "on a phone that's on its side, the gauge's words don't run into the guard'
 
 test "at any size, the readings fit, and new words don't move the chart" {
   set_time_limit(120s)
-  tab = open_tab("/")
+  tab = open_tab(each("/", "/?roof=9__&locks=9x9.200x200.300x300"))
   tab.set_frame_rate(10)
   for (width, height) in [
     (320, 568), (360, 740), (430, 932), (568, 320), (667, 375), (768, 1024), (932, 430),
@@ -74,6 +81,7 @@ test "at any size, the readings fit, and new words don't move the chart" {
     tab.press("up")
     wait(500ms)
     expect tab.has_text(css(".gauge"), "Bruno is") and tab.bounding_box(css(".chart")) == chart
-    expect (width, tab.overflows_horizontally(css(".gauge, .tugs, .figures"))) == (width, false)
+    expect (width, tab.overflows_horizontally(css(".gauge, .tugs, .locks, .figures")))
+      == (width, false)
   }
 }

@@ -15,10 +15,23 @@ p { margin: 0.2rem 0 0; font-size: 0.92rem; text-align: center; font-variant-num
 .crosses { display: flex; justify-content: center; gap: 0.5rem; line-height: 1.1rem; font-weight: 700; color: #6468a8 }
 .spent { color: var(--alarm) }
 
+.padlocks { display: flex; justify-content: center; gap: 0.3rem; height: 1.1rem; color: var(--alarm) }
+.padlocks span { display: flex; align-items: center }
+.open { color: var(--open) }
+
 /* Where there's little room, each reading takes two lines, whatever it says, so the chart stays put. */
 @container figures (width < 24rem) {
   p { line-height: 1.2 }
   .muted { display: block }
   .dot { display: none }
   .tugs p { width: 12ch; white-space: normal }
+}
+
+/* With the locks' reading beside them, they need that sooner. */
+@container figures (width < 32rem) {
+  :is(.locks, :has(~ .locks)) p { line-height: 1.2 }
+  .gauge:has(~ .locks) .muted { display: block }
+  .gauge:has(~ .locks) .dot { display: none }
+  .tugs:has(~ .locks) p { width: 12ch; white-space: normal }
+  .locks p { width: 9.5ch; white-space: normal }
 }

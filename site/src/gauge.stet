@@ -1,4 +1,5 @@
-// The two readings above the chart.
+// The readings above the chart.
+import icons { Icon }
 import ./rules/attempt { tugs_to_wake }
 import ./rules/roof { Point, Roof, foot, in_feet }
 
@@ -31,5 +32,18 @@ pub view Tugs(count: Int) {
     <p>
       if left > 0 { "Guard wakes in {left.with_noun("tug", "tugs")}" } else { "The guard is awake" }
     </p>
+  </div>
+}
+
+pub view LockCount(opened: [Bool]) {
+  <div class="locks">
+    <div class="padlocks" aria-hidden="true">
+      for i, is_open in opened key i {
+        <span class.open={is_open}>
+          <Icon name={if is_open { icons.lock_open } else { icons.lock }}/>
+        </span>
+      }
+    </div>
+    <p aria-live="polite">"{opened.count(it => it)} of {opened.size} locks open"</p>
   </div>
 }

@@ -1,6 +1,7 @@
 import widgets/dialog
 import widgets/shortcuts { KeyCaps }
 import ./rules/attempt { tugs_to_wake }
+import ./rules/locks { lever_reach }
 
 pub view Help(on.close) {
   <dialog.Dialog class="help" aria-label="How to play" on.close={on.close()}>
@@ -19,6 +20,12 @@ pub view Help(on.close) {
       <KeyCaps keys="left"/> " " <KeyCaps keys="right"/> " move Pip, "
       <KeyCaps keys="down"/> " " <KeyCaps keys="up"/> " move Bruno, and "
       <KeyCaps keys="mod+z"/> " takes back a stroke."
+    </p>
+    <h3>"Locks"</h3>
+    <p>
+      "On some roofs the balloon is chained. Each lock is a pair of levers, one on each side, so it’s "
+      "one padlock on the chart. Bring your line within {lever_reach} steps of it to open it. Open them "
+      "all, in any order, and then go to the balloon. If you undo that part of the line, it shuts again."
     </p>
     <h3>"Stars"</h3>
     <p>

@@ -6,7 +6,7 @@ import ./book { Book }
 import ./chart/chart { Chart, Grip }
 import ./ending { Ending }
 import ./frames { Frames }
-import ./gauge { Gauge, Tugs }
+import ./gauge { Gauge, LockCount, Tugs }
 import ./narration
 import ./rules/attempt { Attempt, Stars }
 import ./rules/nights { Light }
@@ -93,6 +93,7 @@ pub view Play(
     heading()
     <div class="figures">
       <Gauge roof={@climbed.roof} point={@pose.point}/><Tugs count={@tugs}/>
+      if not @climbed.plan.locks.is_empty() { <LockCount opened={@attempt.climb.opened()}/> }
     </div>
     <div class="picture">
       <Scene checked={@climbed} light={light} pose={@pose} tugs={@tugs}/>
@@ -103,7 +104,12 @@ pub view Play(
     <div class="square"><Chart light={light} attempt={edit @attempt} grip={edit @grip}/></div>
     <p class="caption" role="status">{narration.describe(@attempt, light)}</p>
     <Tools attempt={@attempt} on.run={run(value)}/>
-    <Soundtrack roof={@climbed.roof} point={@pose.point} tugs={@tugs} has_escaped={@pose.has_escaped()}/>
+    <Soundtrack
+      roof={@climbed.roof}
+      point={@pose.point}
+      tugs={@tugs}
+      has_escaped={@pose.has_escaped()}
+    />
   </Book>
 }
 

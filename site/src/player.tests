@@ -33,6 +33,11 @@ pub fn stroke(tab: BrowserTab, points: [(Int, Int)]) {
   tab.pointer_up()
 }
 
+// The locks' reading, and the numbers on the chart's open padlocks.
+pub fn locks(tab: BrowserTab) -> (Text, Text) {
+  (tab.texts(css(".locks p")).join(" "), tab.texts(css(".padlock.open")).join(" "))
+}
+
 // Clicks each point in turn.
 pub fn clicks(tab: BrowserTab, points: [(Int, Int)]) {
   for place in points { stroke(tab, [place]) }

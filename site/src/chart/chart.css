@@ -1,4 +1,4 @@
-.chart { display: block; width: 100%; user-select: none; -webkit-user-select: none }
+.chart { display: block; width: 100%; overflow: visible; user-select: none; -webkit-user-select: none }
 .drawable { cursor: crosshair; touch-action: none }
 .drawable .pen { cursor: grab }
 polyline { fill: none; stroke-linecap: round; stroke-linejoin: round }

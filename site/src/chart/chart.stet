@@ -7,6 +7,7 @@ import ../scene/figures { Balloon }
 import ../shapes { Vector }
 import ./layout { place, size }
 import ./owl { Owl }
+import ./padlock { Padlock }
 import ./region
 
 // The pointer that's drawing, and how far the pen was from it when it was picked up.
@@ -65,6 +66,11 @@ pub view Chart(light: Light, edit attempt: Attempt, edit grip: Grip?) {
     }
     <polyline class="line-edge" points={@line}/>
     <polyline class="line" points={@line}/>
+    for i, is_open in @attempt.climb.opened() key i {
+      <g class="lock" transform="translate({place(@plan.locks[i]).pair()})">
+        <Padlock number={i + 1} is_open={is_open}/>
+      </g>
+    }
     for i, tug in @attempt.tugs key i {
       <path class="tug" d="M-6 -6L6 6M6 -6L-6 6" transform="translate({place(tug).pair()})"/>
     }

@@ -1,5 +1,5 @@
 // The player's line on the chart. Whatever the page does to it, it stays a legal line.
-import ./locks { is_escape }
+import ./locks { is_escape, is_open }
 import ./roof { Point, Roof, directions, start }
 import ./route { CheckedRoof }
 
@@ -21,6 +21,7 @@ pub fn Climb.new(take checked: CheckedRoof) -> Climb {
 
 pub fn Climb.roof(self) -> read Roof { @checked.roof }
 pub fn Climb.locks(self) -> [Point] { @checked.plan.locks }
+pub fn Climb.opened(self) -> List<Bool> { @locks().map(lock => is_open(lock, @line)) }
 pub fn Climb.tip(self) -> Point { @line[@line.size - 1] }
 pub fn Climb.is_over(self) -> Bool { is_escape(@locks(), @line) }
 

@@ -8,7 +8,11 @@ pub type Manner = gentle | shortest
 
 // The way begins with `from`, and ends as soon as it meets the goal.
 pub fn way_to(roof: Roof, from: Point, goal: Goal, manner: Manner = :gentle) -> List<Point>? {
-  claim if result is some(way) { roof.is_route(from, goal, way) } else { roof.is_cut_off(from, goal) }
+  claim if result is some(way) {
+    roof.is_route(from, goal, way)
+  } else {
+    roof.is_cut_off(from, goal)
+  }
 
   var came_from = List<Point?>.filled(chart_width * chart_width, none)
   var frontier = Heap<(Int, Point)>()
