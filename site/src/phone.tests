@@ -1,8 +1,6 @@
 import test_tabs { BoundingBox, BrowserTab, css, open_blank_tab, wait }
-import ./player { pen, stroke }
+import ./player { pen, stroke, waypoints }
 import ./rules/nights
-import ./rules/plan { Plan, slopes }
-import ./rules/samples { checked }
 
 with test_tabs
 
@@ -25,16 +23,16 @@ fn holds(outer: BoundingBox, inner: BoundingBox) -> Bool {
 
 // Every part of the climb is in the window and clear of the others. The ending's card may cover
 // the foot of the castle, and nothing else.
-fn expect_whole_climb(tab: BrowserTab, width: Int, height: Int) {
+fn expect_whole_climb(tab: BrowserTab, width: Int, height: Int, has_locks: Bool = false) {
   window = BoundingBox { x: 0.0, y: 0.0, width: F64(width), height: F64(height) }
-  fixed = ".masthead, .heading h2, .chart, .gauge, .tugs, .caption, .tools button"
+  fixed = ".masthead, .heading h2, .chart, .gauge, .tugs, .locks, .caption, .tools button"
   parts = tab.bounding_boxes(css("{fixed}, .scene"))
   sentence = tab.bounding_box(css(".heading p"))
-  expect parts.size == 11
+  expect parts.size == 11 + Int(has_locks)
   expect parts.filter(part => not holds(window, part)) == []
   expect parts.filter(part => parts.count(other => other.overlaps(part)) > 1) == []
   expect parts.filter(part => part.overlaps(sentence)) == []
-  expect not tab.overflows_horizontally(css("html, .masthead, .gauge, .tugs, .caption"))
+  expect not tab.overflows_horizontally(css("html, .masthead, .gauge, .tugs, .locks, .caption"))
   expect tab.bounding_box(css(".scene")).width >= 120.0
   if tab.count(css(".ending")) == 0 { return }
 
@@ -42,21 +40,6 @@ fn expect_whole_climb(tab: BrowserTab, width: Int, height: Int) {
   contents = tab.bounding_boxes(css(".ending :is(.stars, li, button, a)"))
   expect holds(window, card) and contents.size == 6 and contents.all(part => holds(card, part))
   expect tab.bounding_boxes(css(fixed)).filter(part => part.overlaps(card)) == []
-}
-
-// Points along the roof's own route that the pen can slide between: each where a climber reaches a
-// corner, and one in every 30 besides.
-fn waypoints(plan: Plan) -> List<(Int, Int)> {
-  route = checked(plan).route
-  var found = List<(Int, Int)>()
-  for i in 1..route.size {
-    (from, to) = (route[i - 1], route[i])
-    is_corner = slopes(plan.west).any(it => from.across != it.last and to.across == it.last)
-      or slopes(plan.east).any(it => from.up != it.last and to.up == it.last)
-    if is_corner or i % 30 == 0 { found.push((to.across, to.up)) }
-  }
-
-  found
 }
 
 test "a phone shows the whole climb, and the chart stays put through three tugs and the escape" {
@@ -108,4 +91,30 @@ test "any phone shows the whole climb, either way up, whatever the caption says"
   }
 
   expect tab.count(css(".ending")) == 1
+}
+
+test "a phone shows the whole of night 16, and the chart stays put as its locks open" {
+  set_time_limit(120s)
+  (width, height, least) = each((844, 390, 240), (667, 375, 240), (375, 667, 240), (390, 800, 300))
+  plan = (nights.numbered(16) else panic("there's no such night")).plan
+  tab = open_phone("/?night=16", width, height)
+  chart = tab.bounding_box(css(".chart"))
+  expect_whole_climb(tab, width, height, has_locks: true)
+  expect chart.width == chart.height and chart.width * 480.0 / 576.0 >= F64(least)
+
+  var route = waypoints(plan)
+  for i, lock in plan.locks {
+    end = route.find_where(it => (it.0 - lock.across).abs() <= 8 and (it.1 - lock.up).abs() <= 8)
+      else panic("the route misses a lock")
+    stroke(tab, [pen(tab)] + route[..=end] + [(lock.across, lock.up)])
+    route.remove_range(0, end)
+    wait(1s)
+    expect player.locks(tab).0 == "{i + 1} of 3 locks open"
+    expect tab.bounding_box(css(".chart")) == chart
+    expect_whole_climb(tab, width, height, has_locks: true)
+  }
+
+  player.escape(tab, [pen(tab)] + route)
+  expect tab.is_visible("Another roof") and tab.bounding_box(css(".chart")) == chart
+  expect_whole_climb(tab, width, height, has_locks: true)
 }

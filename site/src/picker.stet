@@ -1,4 +1,4 @@
-// The list of nights. None is locked, so a friend can be shown any of them.
+// The list of nights. All are open from the start, so a friend can be shown any of them.
 import icons { Icon }
 import widgets/dialog
 import ./addresses
@@ -11,23 +11,36 @@ import ./shapes
 pub view Picker(on.close) {
   <dialog.Dialog class="picker" aria-label="Choose a night" on.close={on.close()}>
     <header>
-      <h2>"Twelve nights"</h2>
+      <h2>"Sixteen nights"</h2>
       <p class="total">"{progress.total} of {nights.offered.size * 3} stars"</p>
       <button class="ghost icon" aria-label="Close" on.click={on.close()}>
         <Icon name={icons.x}/>
       </button>
     </header>
     for light in Light.all {
-      <section>
-        <h3>"{light.title} " <small>{light.effect}</small></h3>
-        <div class="nights">
-          for night in nights.offered if night.light == light {
-            <Tile night={night} on.pick={on.close()}/>
-          }
-        </div>
-      </section>
+      <Chapter
+        title={light.title}
+        effect={light.effect}
+        listed={nights.offered.filter(it => it.light == light and it.plan.locks.is_empty())}
+        on.pick={on.close()}
+      />
     }
+    <Chapter
+      title="Locks and chains"
+      effect="Open every lock to free the balloon."
+      listed={nights.offered.filter(it => not it.plan.locks.is_empty())}
+      on.pick={on.close()}
+    />
   </dialog.Dialog>
+}
+
+view Chapter(title: Str, effect: Str, listed: [Night], on.pick) {
+  <section>
+    <h3>"{title} " <small>{effect}</small></h3>
+    <div class="nights">
+      for night in listed { <Tile night={night} on.pick={on.pick()}/> }
+    </div>
+  </section>
 }
 
 view Tile(night: Night, on.pick) {

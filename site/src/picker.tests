@@ -8,7 +8,7 @@ test "the picker opens a night afresh, and Back returns" {
   tab = open_tab("/")
   tab.press("right")
   tab.click("Nights")
-  expect tab.count(css(".tile")) == 12 and tab.is_visible("0 of 36 stars")
+  expect tab.count(css(".tile")) == 16 and tab.is_visible("0 of 48 stars")
   dovecote = player.attribute(tab, `.tile[href="?night=9"] polygon`, "points")
   expect dovecote.contains("-300.0,-220.0 0.0,-600.0 200.0,-140.0 330.0,-440.0")
   tab.click(css(".tile", showing: "The Armory"))
@@ -37,13 +37,13 @@ test "two tabs that are open at once keep each other's stars" {
   escape(first, gatehouse_route)
   escape(second, dovecote_route)
   first.click("Nights")
-  expect first.is_visible("5 of 36 stars")
+  expect first.is_visible("5 of 48 stars")
 }
 
 test "a damaged save, or a night that doesn't exist, opens the first night" {
   tab = open_blank_tab()
   tab.store(:local, "two-over-the-wall.progress", `{"best_by_night": {"1": 99}}`)
-  tab.visit("/?night=13")
+  tab.visit("/?night=17")
   expect tab.texts(css("h2")) == ["Night 1 The Gatehouse"]
 }
 
@@ -67,4 +67,19 @@ test "a reload keeps the night, but not a half-drawn line or its hint" {
   tab.reload()
   expect tab.texts(css("h2")) == ["Night 3 The Battlements"]
   expect pen(tab) == (0, 0) and tab.count(css(".hint")) == 0
+}
+
+test "a player who had finished twelve nights keeps their stars, and goes on to the new chapter" {
+  tab = open_blank_tab()
+  stars = List.filled_by(12, i => "[{i + 1},3]").join(",")
+  tab.store(:local, "two-over-the-wall.progress", "\{\"best_by_night\":[{stars}]}")
+  tab.visit("/")
+  expect tab.texts(css("h2")) == ["Night 13 The Smithy"]
+  tab.click("Nights")
+  expect tab.is_visible("36 of 48 stars") and tab.count(css(".picker section")) == 4
+  for chapter in 0..4 {
+    tiles = tab.texts(css(".picker section:nth-of-type({chapter + 1}) .tile"))
+    expect tiles.map(tile => tile.cut('.').0.to_int())
+      == List.filled_by(4, i => some(chapter * 4 + i + 1))
+  }
 }

@@ -1,6 +1,8 @@
 // What a player does and sees, for the page tests.
 import test_tabs { BrowserTab, css, wait }
 import ./reading
+import ./rules/plan { Plan, slopes }
+import ./rules/samples { checked }
 import ./shapes { Vector }
 
 pub fn attribute(tab: BrowserTab, selector: Str, name: Str) -> Text {
@@ -46,6 +48,22 @@ pub fn clicks(tab: BrowserTab, points: [(Int, Int)]) {
 // Routes for two nights, worked out by hand from the heights of their corners.
 pub const gatehouse_route = [(68, 165), (170, 337), (273, 165), (282, 150), (291, 165), (480, 480)]
 pub const dovecote_route = [(183, 87), (355, 174), (116, 295), (183, 327), (480, 480)]
+
+// Points along the roof's own route that the pen can slide between: each where a climber reaches a
+// corner, each that's within reach of a lock, and one in every 30 besides.
+pub fn waypoints(plan: Plan) -> List<(Int, Int)> {
+  route = checked(plan).route
+  var found = List<(Int, Int)>()
+  for i in 1..route.size {
+    (from, to) = (route[i - 1], route[i])
+    is_corner = slopes(plan.west).any(it => from.across != it.last and to.across == it.last)
+      or slopes(plan.east).any(it => from.up != it.last and to.up == it.last)
+    is_at_lock = plan.locks.any(lock => lock.steps_to(to) <= 8)
+    if is_corner or is_at_lock or i % 30 == 0 { found.push((to.across, to.up)) }
+  }
+
+  found
+}
 
 pub fn escape(tab: BrowserTab, route: [(Int, Int)]) {
   tab.set_frame_rate(10)

@@ -17,7 +17,7 @@ test "a linked roof can be climbed by keys alone, and adds no stars to the story
   wait(7s)
   expect tab.texts(css(".ending h3")) == ["Over the wall! ★★★"]
   tab.click("Nights")
-  expect tab.is_visible("0 of 36 stars")
+  expect tab.is_visible("0 of 48 stars")
 }
 
 test "a roof with no route isn't offered, and nor is a torn link" {

@@ -102,13 +102,13 @@ test "a lantern lights 50 steps either side of the line, and goes out where it's
 test "each night has its own light, and neither a tug nor the owl lifts it" {
   set_time_limit(120s)
   tab = open_tab("/")
-  for night in 1..=12 {
+  for night in 1..=16 {
     tab.visit("/?night={night}")
     stroke(tab, [(480, 0)])
     tab.click("Ask the owl")
     expect tab.count(css(".tug")) == 1 and tab.count(css(".hint")) == 1
-    expect tab.count(css(".safe")) == Int(night <= 8)
-    expect tab.count(css("[mask] .safe")) == Int(5 <= night <= 8)
+    expect tab.count(css(".safe")) == Int(night <= 8 or 13 <= night <= 15)
+    expect tab.count(css("[mask] .safe")) == Int(5 <= night <= 8 or night == 15)
   }
 }
 

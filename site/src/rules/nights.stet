@@ -1,5 +1,6 @@
-// The twelve roofs of the story.
+// The sixteen roofs of the story.
 import ./plan { Plan }
+import ./roof { Point }
 
 // The light decides how much of the safe region the chart shows.
 pub table Light | title: Str   | effect: Str {
@@ -112,12 +113,61 @@ const written: List<Night> = [
   Night {
     number: 12,
     name: "The Crown",
-    story: "One roof was left. Beyond it lay the sea, and breakfast.",
+    story: "From the top they could smell the sea. Far below, somebody was fetching chains.",
     light: :dark,
     plan: Plan(
       [(11, 55), (22, 4), (31, 37), (38, 21)],
       [(10, 46), (20, 12), (31, 52), (40, 32)],
       5,
+    ),
+  },
+  Night {
+    number: 13,
+    name: "The Smithy",
+    story: "The balloon was chained, and the lock took two. “Lucky there’s two of us,” said Pip.",
+    light: :moon,
+    plan: Plan([(14, 44), (28, 12)], [(17, 42), (31, 14)], 6, locks: [
+      Point { across: 166, up: 414 },
+    ]),
+  },
+  Night {
+    number: 14,
+    name: "The Bell Towers",
+    story: "“We always walk past the side turnings,” said Bruno. “Not tonight,” said Pip.",
+    light: :moon,
+    plan: Plan(
+      [(12, 50), (23, 8), (32, 36), (39, 20)],
+      [(10, 34), (19, 18), (28, 52), (38, 6)],
+      6,
+      locks: [Point { across: 371, up: 52 }, Point { across: 135, up: 452 }],
+    ),
+  },
+  Night {
+    number: 15,
+    name: "The Treasury",
+    story: "Pip found one more inch of candle, and Bruno found two more locks.",
+    light: :lantern,
+    plan: Plan(
+      [(10, 36), (19, 10), (30, 54), (39, 28)],
+      [(11, 52), (22, 26), (30, 38), (38, 8)],
+      5,
+      locks: [Point { across: 105, up: 190 }, Point { across: 385, up: 283 }],
+    ),
+  },
+  Night {
+    number: 16,
+    name: "The Sea Wall",
+    story: "Three locks and one roof were left. Beyond them lay the sea, and breakfast.",
+    light: :dark,
+    plan: Plan(
+      [(9, 46), (20, 0), (31, 34), (39, 16)],
+      [(12, 32), (23, 14), (34, 48), (41, 30)],
+      5,
+      locks: [
+        Point { across: 115, up: 432 },
+        Point { across: 320, up: 258 },
+        Point { across: 368, up: 58 },
+      ],
     ),
   },
 ]
