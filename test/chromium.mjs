@@ -284,6 +284,7 @@ try {
   await openTab();
   await checkMenu("?night=1", [".chart", 20, 440]);
   await checkMenu("?build=5__20x30", [".editor", 300, -300]);
+  await checkMenu("?build=5__&locks=200x200", [".chart", 200, 280]);
   await checkJumpBetweenDrafts();
   const [lantern, moon] = [await reachOf("lantern"), await reachOf("moon")];
   assert(Math.abs(lantern - 50) < 1, `the lantern reaches ${lantern} steps`);

@@ -54,7 +54,7 @@ test "on a phone, the castle and the chart are in view together, and the chart s
 
 test "random use breaks nothing" {
   set_time_limit(120s)
-  tab = open_tab(each("/?night=5", "/?build=5_20x30_"))
+  tab = open_tab(each("/?night=5", "/?build=5_20x30_", "/?night=14", "/?build=5__&locks=9x9"))
   tab.set_frame_rate(10)
   tab.run_random_steps(30)
 }

@@ -1,5 +1,6 @@
 .chart { display: block; width: 100%; overflow: visible; user-select: none; -webkit-user-select: none }
 .drawable { cursor: crosshair; touch-action: none }
+.movable { touch-action: none }
 .drawable .pen { cursor: grab }
 polyline { fill: none; stroke-linecap: round; stroke-linejoin: round }
 

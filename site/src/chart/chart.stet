@@ -79,7 +79,7 @@ pub view Chart(light: Light, edit attempt: Attempt, edit grip: Grip?) {
   </svg>
 }
 
-fn position(event: PointerEvent) -> Vector {
+pub fn position(event: PointerEvent) -> Vector {
   layout.from_shares(event.x / event.width, event.y / event.height)
 }
 
@@ -93,12 +93,20 @@ fn take_hold(tip: Point, event: PointerEvent) -> Grip? {
   Grip { pointer: event.id, offset: Vector {} }
 }
 
-// A chart that's only for looking at, with a route on it.
-pub view Preview(plan: Plan, route: [Point]) {
-  <svg class="chart" viewBox={layout.view_box} role="img" aria-label="This roof’s chart">
+// A chart that can't be drawn in, with a route on it. Its children are the handles of its locks.
+pub view Preview(plan: Plan, route: [Point], children: view(), ...svg) {
+  <svg
+    class="chart"
+    class.movable={not plan.locks.is_empty()}
+    viewBox={layout.view_box}
+    role={if plan.locks.is_empty() { "img" } else { "group" }}
+    aria-label="This roof’s chart"
+    ...
+  >
     <Maze plan={plan}/>
     <polyline class="line" points={layout.polyline(route)}/>
     <Axes plan={plan}/>
+    children()
   </svg>
 }
 

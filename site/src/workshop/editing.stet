@@ -1,8 +1,14 @@
-// Changes to one side of a plan. Each keeps the corners in order, so the plan always builds.
+// Changes to a plan. Each keeps the corners in order, so the plan always builds.
+import ../rules/locks { max_locks }
 import ../rules/plan { Corner, Plan, highest, lowest, max_corners, with_ends }
+import ../rules/roof { Point, last_foothold, start, summit }
 import ../scene/skyline { Wing }
 
 const bump_feet = 12
+
+// A new lock is more than this many steps from the others, the start and the balloon.
+const lock_spacing = 40
+const mid_square = Point { across: last_foothold / 2, up: last_foothold / 2 }
 
 // For each side, the index of the corner that was last pressed or focused, or of the outer of the
 // two that were last added. It decides which corners are marked.
@@ -81,4 +87,22 @@ pub fn remove_bump(edit corners: List<Corner>, edit chosen: Size?) {
 
   going: List<Corner> = marked(corners, chosen.take())
   corners.retain(corner => not going.has(corner))
+}
+
+pub fn can_add_lock(draft: Plan) -> Bool { draft.locks.size < max_locks }
+
+// The lock goes on the route, or else on the diagonal, as near to mid-square as is clear. Either
+// crosses all 481 columns, and at most 244 of those are near something, so there's always room.
+pub fn add_lock(take draft: Plan, route: List<Point>?) -> Plan {
+  if not can_add_lock(draft) { return draft }
+  taken = draft.locks + [start, summit]
+  line = route else List.filled_by(last_foothold + 1, i => Point { across: i, up: i })
+  clear = line.filter(point => taken.all(other => point.steps_to(other) > lock_spacing))
+  draft.locks.push(clear.min_by(point => point.steps_to(mid_square)) else panic("there's no room"))
+  draft
+}
+
+pub fn remove_lock(take draft: Plan) -> Plan {
+  _ = draft.locks.pop()
+  draft
 }

@@ -1,6 +1,7 @@
 import ../rules/link
+import ../rules/locks { Locks }
 import ../rules/plan { Height, Plan }
-import ../rules/samples { bump, plain, plan_of }
+import ../rules/samples { at, bump, plain, plan_of }
 
 type Edit = add | remove | move(index: u8, inward: i8, height: i8)
 
@@ -40,4 +41,27 @@ test "a side holds six bumps" {
   var corners = List<Corner>(), chosen: Size? = none
   for _ in 0..9 { add_bump(edit corners, edit chosen) }
   expect corners.size == 12
+}
+
+test "a new lock is on the route and clear of the rest, which stay as they were" (
+  heights: List<Height>,
+  locks: Locks,
+) {
+  before = Plan { ..plan_of(heights, heights.reversed(), 9), locks }
+  route = before.checked()?.route
+  after = add_lock(before, route)
+  if locks.size == 3 {
+    expect after == before
+    return
+  }
+
+  added = after.locks[locks.size]
+  expect remove_lock(after) == before and locks.all(other => other.steps_to(added) > 40)
+  if route is some(line) { expect line.has(added) and after.checked() is not none }
+}
+
+test "with no route, new locks start mid-square, and clear of each other" {
+  var draft = copy plain
+  for _ in 0..3 { draft = add_lock(draft, none) }
+  expect draft.locks == [at(240, 240), at(199, 199), at(281, 281)]
 }

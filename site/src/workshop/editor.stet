@@ -5,6 +5,7 @@ import ../rules/nights { Light }
 import ../rules/plan { Corner, Plan }
 import ../scene/castle { Backdrop }
 import ../scene/figures { Balloon }
+import ../scene/levers { Chain, Levers }
 import ../scene/skyline { Wing }
 import ../shapes { Vector }
 import ./editing { Chosen }
@@ -55,7 +56,13 @@ pub view Editor(plan: Plan, light: Light, edit chosen: Chosen, on.move: Plan) {
       on.pointercancel={release(event)}
       on.contextmenu={if @grip is not none { event.prevent_default() }}
     >
-      <g transform="translate({skyline.mooring.pair()})"><Balloon is_boarded={false}/></g>
+      <g transform="translate({skyline.mooring.pair()})">
+        <Balloon is_boarded={false}/>
+        if not plan.locks.is_empty() { <Chain/> }
+      </g>
+      if not plan.locks.is_empty() and plan.build() is some(roof) {
+        <Levers roof={roof} locks={plan.locks} opened={plan.locks.map(_ => false)}/>
+      }
       for wing in Wing.all {
         marked = editing.marked(wing.corners(plan), @chosen.on(wing))
         for index, corner in wing.corners(plan) key index {
@@ -110,18 +117,21 @@ view Handle(
     on.pointermove={}
     on.keydown={press(event)}
   >
-    <polygon class="reach" points={shapes.points(area_of(wing.place_corner(corner), places))}/>
+    <polygon
+      class="reach"
+      points={shapes.points(area_of(wing.place_corner(corner), places, reach))}
+    />
     <circle class="dot" r={if is_marked { 26 } else { 18 }}/>
     if is_marked { <path class="minus" d="M-14 0H14"/> }
   </g>
 }
 
-// The part of the circle round a corner that's no nearer to another, measured from that corner. So
+// The part of the circle round a handle that's no nearer to another, measured from that handle. So
 // no handle covers its neighbor, and a press takes hold of the nearest.
-fn area_of(place: Vector, places: [Vector]) -> List<Vector> {
+pub fn area_of(place: Vector, places: [Vector], radius: F64) -> List<Vector> {
   var area = List.filled_by(32, i => {
     angle = F64(i) * 2.0 * pi / 32.0
-    Vector(angle.cos(), angle.sin()) * reach
+    Vector(angle.cos(), angle.sin()) * radius
   })
 
   for other in places {
@@ -133,7 +143,7 @@ fn area_of(place: Vector, places: [Vector]) -> List<Vector> {
   area
 }
 
-table arrow_direction(key: Str) -> (Int, Int)? {
+pub table arrow_direction(key: Str) -> (Int, Int)? {
   "ArrowLeft"  => (-1, 0)
   "ArrowRight" => (1, 0)
   "ArrowUp"    => (0, 1)

@@ -4,6 +4,7 @@
 
 .bumps { display: flex; justify-content: space-between; align-items: start }
 .stepper { display: flex; align-items: center; gap: 0.4em; white-space: nowrap }
+.lock-tools { display: flex; gap: inherit }
 .west { color: var(--pip) }
 .east { color: var(--bruno) }
 

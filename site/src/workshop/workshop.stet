@@ -3,7 +3,6 @@ import icons { Icon }
 import router
 import ../addresses
 import ../book { Book, Heading }
-import ../chart/chart { Preview }
 import ../rules/inventing
 import ../rules/nights { Light }
 import ../rules/plan { Plan }
@@ -11,6 +10,7 @@ import ../rules/route { Verdict, check }
 import ../scene/skyline { Wing }
 import ./editing { Chosen }
 import ./editor { Editor }
+import ./lock_editor { LockEditor }
 
 // The draft is kept only in the address, and each edit is a step in the history, which Back undoes.
 pub view Workshop(plan: Plan, light: Light) {
@@ -38,7 +38,7 @@ pub view Workshop(plan: Plan, light: Light) {
 
   <Book is_building={true}>
     <Heading label="Workshop" title="Build a Roof">
-      "Drag the corners. − removes the marked ones, and your browser’s Back undoes an edit."
+      "Drag corners and locks. − removes marked corners. Your browser’s Back undoes an edit."
     </Heading>
     <div class="figures">
       <p class="verdict" class.refused={@route is none} role="status">{describe(@verdict)}</p>
@@ -59,7 +59,16 @@ pub view Workshop(plan: Plan, light: Light) {
         on.move={revise(value, gesture: "corner")}
       />
     </div>
-    <div class="square"><Preview plan={plan} route={@route else []}/></div>
+    <div class="square">
+      // Only a press ends a gesture, so the keys have their own, or they'd join the drag before
+      // them.
+      <LockEditor
+        plan={plan}
+        route={@route else []}
+        on.drag={revise(value, gesture: "lock's drag")}
+        on.step={revise(value, gesture: "lock's keys")}
+      />
+    </div>
     <div class="caption bumps">
       <Bumps wing={:west} plan={plan} chosen={edit @chosen.west} on.change={revise(value)}/>
       <Bumps wing={:east} plan={plan} chosen={edit @chosen.east} on.change={revise(value)}/>
@@ -86,6 +95,17 @@ pub view Workshop(plan: Plan, light: Light) {
       <button on.click={surprise()}>
         <Icon name={icons.dices}/>"Surprise me"
       </button>
+      <div class="lock-tools">
+        <button
+          disabled={not editing.can_add_lock(plan)}
+          on.click={revise(editing.add_lock(plan, @route))}
+        >
+          <Icon name={icons.lock}/>"Add a lock"
+        </button>
+        <button disabled={plan.locks.is_empty()} on.click={revise(editing.remove_lock(plan))}>
+          <Icon name={icons.x}/>"Remove a lock"
+        </button>
+      </div>
     </div>
   </Book>
 }
