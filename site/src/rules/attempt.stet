@@ -2,7 +2,7 @@
 import extra/undo
 import ./climb { Climb }
 import ./hints
-import ./locks { are_all_open, is_open, unchained_at }
+import ./locks { are_all_open, is_escape, is_open, unchained_at }
 import ./playback { Playback, Pose }
 import ./roof { Point, last_foothold, start, summit }
 import ./route { CheckedRoof }
@@ -224,7 +224,13 @@ pub fn Attempt.pose(self) -> Pose {
   claim if result.has_escaped() { @stars() > 0 }
   claim if @is_over() and not @is_acting() { result.has_escaped() }
 
-  Pose(@playback.acted(@climb.line), @climb.locks())
+  prove every lock in @climb.locks() {
+    if is_open(lock, acted) { is_open(lock, @climb.line) }
+  }
+
+  shown = Pose(@playback.acted(@climb.line), @climb.locks())
+  prove if shown.has_escaped() { is_escape(@climb.locks(), acted) }
+  shown
 }
 
 pub fn Attempt.is_acting(self) -> Bool { @playback.is_behind(@climb.line) }

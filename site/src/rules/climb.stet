@@ -7,6 +7,8 @@ import ./route { CheckedRoof }
 pub type Climb { pub readonly checked: Frozen<CheckedRoof>, pub readonly line: List<Point> }
   claim @line.first() == start
   claim every i in 1..@line.size { @checked.roof.allows_step(@line[i - 1], @line[i]) }
+  // An escape is the end of the line.
+  claim every points in 1..@line.size { not is_escape(@checked.plan.locks, @line[..points]) }
   claim every method { identical(@checked, old @checked) }
   // Only cutting it back changes what has been drawn.
   claim every method except [cut_to] {

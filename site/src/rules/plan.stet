@@ -21,7 +21,12 @@ pub data Corner { inward: Inward, height: Height }
 // Each side lists its corners from the outside in, without the start and the summit.
 pub data Plan { west: List<Corner>, east: List<Corner>, slack: Slack, locks: Locks = [] }
 
-pub fn Plan.new(west: [(Inward, Height)], east: [(Inward, Height)], slack: Slack, take locks: Locks = []) -> Plan {
+pub fn Plan.new(
+  west: [(Inward, Height)],
+  east: [(Inward, Height)],
+  slack: Slack,
+  take locks: Locks = [],
+) -> Plan {
   Plan {
     west: west.map(((inward, height)) => Corner { inward, height }),
     east: east.map(((inward, height)) => Corner { inward, height }),

@@ -57,6 +57,9 @@ pub fn Pose.is_chained(self) -> Bool { @opened.has(false) }
 pub fn Pose.has_escaped(self) -> Bool { @point == summit and not @is_chained() }
 
 pub fn Pose.new(line: [Point], locks: [Point]) -> Pose {
+  claim result.point == line[line.size - 1] and result.opened.size == locks.size
+  claim every i, lock in locks { result.opened[i] == is_open(lock, line) }
+
   point = line[line.size - 1]
   recent = line[max(line.size - 1 - steps_to_wait, 0)..]
   west_before =

@@ -104,8 +104,11 @@ pub spec fn Roof.is_route(self, from: Point, goal: Goal, line: [Point]) -> Bool 
     and every i in 1..line.size { @allows_step(line[i - 1], line[i]) }
 }
 
+// A line of any length. A List has a limit, so a proof couldn't always make one a step longer.
+pub spec data AnyLine { points: [Point] }
+
 pub spec fn Roof.is_cut_off(self, from: Point, goal: Goal) -> Bool {
-  every line: List<Point> { not @is_route(from, goal, line) }
+  every line: AnyLine { not @is_route(from, goal, line.points) }
 }
 
 // The gap as a share of the slack, which is from -1 to 1 at a safe point. This and `is_taut` are

@@ -1,5 +1,5 @@
 // Finds a way through the safe region, by Dijkstra's algorithm.
-import ./roof { Goal, Point, Roof, directions, last_foothold }
+import ./roof { AnyLine, Goal, Point, Roof, directions, last_foothold }
 
 const chart_width = last_foothold + 1
 
@@ -52,8 +52,8 @@ pub fn way_to(roof: Roof, from: Point, goal: Goal, manner: Manner = :gentle) -> 
     prove is_explored(roof, goal, came_from, point)
   }
 
-  prove every line: List<Point> { not roof.is_route(from, goal, line) } by {
-    stays_reached(roof, goal, came_from, from, line)
+  prove every line: AnyLine { not roof.is_route(from, goal, line.points) } by {
+    stays_reached(roof, goal, came_from, from, line.points)
   }
 
   none
