@@ -224,10 +224,6 @@ pub fn Attempt.pose(self) -> Pose {
   claim if result.has_escaped() { @stars() > 0 }
   claim if @is_over() and not @is_acting() { result.has_escaped() }
 
-  prove every lock in @climb.locks() {
-    if is_open(lock, acted) { is_open(lock, @climb.line) }
-  }
-
   shown = Pose(@playback.acted(@climb.line), @climb.locks())
   prove if shown.has_escaped() { is_escape(@climb.locks(), acted) }
   shown

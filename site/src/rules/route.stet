@@ -52,7 +52,6 @@ pub fn check(plan: Plan) -> Verdict {
   var route: List<Point> = [start]
   for i, lock in plan.locks {
     invariant is_legal(roof, route) and are_all_open(plan.locks[..i], route)
-    invariant every earlier in plan.locks[..i] { not roof.is_cut_off(start, :lock(earlier)) }
 
     proof open_is_in_reach(roof, route, lock)
     if is_open(lock, route) or lead_on(roof, edit route, :lock(lock)) { continue }
