@@ -25,7 +25,7 @@ pub view Help(on.close) {
     <p>
       "On some roofs the balloon is chained. Each lock is a pair of levers, one on each side, so it’s "
       "one padlock on the chart. Bring your line within {lever_reach} steps of it to open it. Open them "
-      "all, in any order, and then go to the balloon. If you undo that part of the line, it shuts again."
+      "all, in any order, and then go to the balloon. Undoing the stroke that opened a lock shuts it again."
     </p>
     <h3>"Stars"</h3>
     <p>
