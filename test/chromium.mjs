@@ -244,16 +244,21 @@ async function checkMute() {
   assert.deepEqual(await inPage(() => notes), [], "notes were played after the sound was turned off");
 }
 
-// Only the last note of a fanfare is started over half a second ahead.
+// Only a fanfare's notes are set ahead of time.
 async function checkFanfare() {
   await openWithSound(true);
   await open("?roof=5__&locks=440x470", ".chart .pen");
-  for (const [across, up, shown, fanfares] of [[480, 480, ".climber.west[transform='translate(0.0,-600.0)']", 0], [440, 470, ".lever.open", 0], [480, 480, ".ending", 1]]) {
+  for (const [across, up, shown] of [
+    [480, 480, `.climber.west[transform="translate(0.0,-600.0)"]`],
+    [440, 470, ".lever.open"],
+    [480, 480, ".ending"],
+  ]) {
     await mouse("mousePressed", "left", 1, [".chart", across, 480 - up]);
     await mouse("mouseReleased", "left", 0, [".chart", across, 480 - up]);
     await waitFor(shown);
     await sleep(500);
-    assert.equal(await inPage(() => notes.filter(note => note.delay > 0.5).length), fanfares, `the wrong fanfares by ${shown}`);
+    const fanfare = await inPage(() => notes.filter(note => note.delay > 0));
+    assert.equal(fanfare.length > 0, shown === ".ending", `the fanfare is wrong by ${shown}`);
   }
 }
 
