@@ -60,6 +60,12 @@ pub fn Attempt.new(take checked: CheckedRoof) -> Attempt {
   Attempt { climb: Climb(checked) }
 }
 
+// Takes up a line that was left. The climbers stand at its end, and there's nothing to undo.
+pub fn Attempt.resume(take climb: Climb, take tugs: List<Point>, take hint: List<Point>) -> Attempt {
+  playback = Playback.caught_up(climb.line)
+  Attempt { climb, tugs, hint, playback }
+}
+
 pub fn Attempt.is_over(self) -> Bool { @climb.is_over() }
 
 // Undo takes back all that's drawn from here until the next stroke begins. A key that was held

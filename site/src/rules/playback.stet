@@ -15,6 +15,7 @@ pub type Playback { parts_done: Size = 0, is_replay: Bool = false }
 
 pub fn Playback.new() -> Playback { Playback {} }
 pub fn Playback.replay() -> Playback { Playback { is_replay: true } }
+pub fn Playback.caught_up(line: [Point]) -> Playback { Playback { parts_done: parts_in(line) } }
 
 pub fn Playback.steps_done(self) -> Size { @parts_done / parts_a_step }
 
