@@ -195,8 +195,10 @@ async function openTab() {
   await send("Page.addScriptToEvaluateOnNewDocument", { source: `(${recordNotes})()` });
 }
 
+// Opens night 1 at its start, whatever line an earlier check left there.
 async function openWithSound(isOn) {
   await open("?night=1", ".chart .pen");
+  await click(".tools :nth-child(3)");
   await inPage(isOn => {
     const button = document.querySelector(`[aria-label="Sound"]`);
     if (button.ariaPressed !== `${isOn}`) button.click();

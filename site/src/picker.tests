@@ -59,14 +59,14 @@ test "no night is locked, and each opens its own roof" {
   }
 }
 
-test "a reload keeps the night, but not a half-drawn line or its hint" {
+test "a reload keeps the night, with a half-drawn line and its hint" {
   tab = open_tab("/?night=3")
   tab.press("up")
   tab.click("Ask the owl")
   expect pen(tab) == (0, 1) and tab.count(css(".hint")) == 1
   tab.reload()
   expect tab.texts(css("h2")) == ["Night 3 The Battlements"]
-  expect pen(tab) == (0, 0) and tab.count(css(".hint")) == 0
+  expect pen(tab) == (0, 1) and tab.count(css(".hint")) == 1
 }
 
 test "a player who had finished twelve nights keeps their stars, and goes on to the new chapter" {

@@ -24,11 +24,14 @@ const commands = [
 pub view Play(
   light: Light,
   checked: CheckedRoof,
+  resumed: Attempt? = none,
   heading: view(),
   onward: view(),
+  on.change: Attempt,
   on.escape: Stars,
 ) {
-  var attempt = Attempt(checked)
+  var attempt = resumed else Attempt(checked)
+  var has_opened = false
   var grip: Grip? = none
   var arrows = Arrows()
   var listener = shortcuts.Listener()
@@ -47,6 +50,14 @@ pub view Play(
       for _ in 0..@arrows.steps_due(seconds) { @attempt.nudge(@arrows.heading()) }
       @attempt.act(seconds)
     }
+  }
+
+  // Opening isn't a change, so a tab that's only looked at never overwrites another's line.
+  task report_change {
+    restart on @attempt.climb.line, @attempt.tugs, @attempt.hint
+
+    if @has_opened { on.change(@attempt) }
+    @has_opened = true
   }
 
   task report_escape {
@@ -84,7 +95,12 @@ pub view Play(
     match command {
       :undo => @attempt.undo()
       :redo => @attempt.redo()
-      :start_over => @attempt = Attempt(checked)
+      :start_over => {
+        @attempt = Attempt(checked)
+
+        // This counts even if nothing was drawn here, since another tab may have left a line.
+        on.change(@attempt)
+      }
       :ask_owl => @attempt.ask_owl()
     }
   }

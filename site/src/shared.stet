@@ -13,7 +13,7 @@ pub view Shared(plan: Plan, light: Light) {
   live verdict = route.check(plan)
 
   match @verdict {
-    :offered(roof) => <Play light={light} checked={roof} on.escape={}>
+    :offered(roof) => <Play light={light} checked={roof} on.change={} on.escape={}>
       view heading() {
         <Heading label={light.title} title="An Uncharted Roof">
           "It’s on no map. "

@@ -6,11 +6,19 @@ import ./new_roof { NewRoofButton }
 import ./play { Play }
 import ./progress
 import ./rules/nights { Night }
+import ./unfinished
 
 pub view Story(night: Night) {
   live checked = night.plan.checked() else panic("a night was offered without a route")
+  var resumed = unfinished.find(night.number, @checked)
 
-  <Play light={night.light} checked={@checked} on.escape={progress.record(night.number, value)}>
+  <Play
+    light={night.light}
+    checked={@checked}
+    resumed={@resumed}
+    on.change={unfinished.keep(night.number, value)}
+    on.escape={progress.record(night.number, value)}
+  >
     view heading() {
       <Heading label="Night {night.number}" title={night.name}>{night.story}</Heading>
     }

@@ -61,7 +61,11 @@ pub fn Attempt.new(take checked: CheckedRoof) -> Attempt {
 }
 
 // Takes up a line that was left. The climbers stand at its end, and there's nothing to undo.
-pub fn Attempt.resume(take climb: Climb, take tugs: List<Point>, take hint: List<Point>) -> Attempt {
+pub fn Attempt.resume(
+  take climb: Climb,
+  take tugs: List<Point>,
+  take hint: List<Point>,
+) -> Attempt {
   playback = Playback.caught_up(climb.line)
   Attempt { climb, tugs, hint, playback }
 }
