@@ -220,13 +220,17 @@ async function checkFirstTouch() {
   assert.deepEqual(await inPage(() => notes.filter(note => note.wait !== 0)), [], "notes were late");
 }
 
-// Plays night 1 to the balloon with one tug, which calls for every kind of note.
-async function climbWithOneTug() {
-  for (const [across, up] of [[300, 0], [68, 165], [170, 337], [273, 165], [282, 150], [291, 165], [480, 480]]) {
+// Clicks these points of the chart, each given as [Pip's steps, Bruno's steps].
+async function clickPoints(points) {
+  for (const [across, up] of points) {
     await mouse("mousePressed", "left", 1, [".chart", across, 480 - up]);
     await mouse("mouseReleased", "left", 0, [".chart", across, 480 - up]);
   }
+}
 
+// Plays night 1 to the balloon with one tug, which calls for every kind of note.
+async function climbWithOneTug() {
+  await clickPoints([[300, 0], [68, 165], [170, 337], [273, 165], [282, 150], [291, 165], [480, 480]]);
   await waitFor(".ending");
   assert.equal(await inPage(() => document.querySelectorAll(".tug").length), 1);
 }
@@ -264,6 +268,33 @@ async function checkFanfare() {
   }
 }
 
+// This comes back by the list, since after a reload the browser would hold back any note by itself.
+async function checkSilentReturn() {
+  await openWithSound(true);
+  await clickPoints([[300, 0], [68, 165]]);
+  await until(() => notes.length > 0 && audio.state === "running", "the climb is silent");
+  for (const night of [2, 1]) {
+    await inPage(() => notes.length = 0);
+    await click(".masthead button");
+    await waitFor(".tile");
+    await click(`.tile[href="?night=${night}"]`);
+    await until(it => document.querySelector("h2").textContent.startsWith(it), "the night never opened", `Night ${night} `);
+    await sleep(500);
+  }
+
+  await waitFor(".tug");
+  assert.deepEqual(await inPage(() => notes), [], "notes were played as a line was put back");
+  await clickPoints([[170, 337]]);
+  await until(() => notes.length > 0, "a line that was put back stays silent");
+
+  // The pen is on Pip's peak, so this pull tugs without taking him to another rung.
+  await waitFor(`.marker.west[transform^="translate(170.0,"]`);
+  await sleep(500);
+  await inPage(() => notes.length = 0);
+  await clickPoints([[170, 0]]);
+  await until(() => notes.length === 3, "a new tug has no twang");
+}
+
 // A phone can also stop the sound later on, as it does for a call, and refuse to start it again.
 async function checkInterruption() {
   await openWithSound(true);
@@ -298,6 +329,7 @@ try {
   assert(moon > 500, `the moon reaches only ${moon} steps`);
   await checkMute();
   await checkFanfare();
+  await checkSilentReturn();
   await checkInterruption();
   await checkFirstTouch();
 } finally {
