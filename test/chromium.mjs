@@ -1,7 +1,7 @@
 #!/usr/bin/env node
 // Drives the built site in Chromium, for what a page test can't see or do: whether a menu was held
-// back, which pixels the lantern lights, a jump over several entries of the history, and when notes
-// are played.
+// back, which pixels the lantern lights, a jump over several entries of the history, when notes
+// are played, and a browser that allows no storage.
 import assert from "node:assert/strict";
 import { spawn } from "node:child_process";
 import { once } from "node:events";
@@ -318,6 +318,17 @@ async function checkInterruption() {
   await until(() => notes.length > 0, "the sound never came back");
 }
 
+// A browser that blocks a site's data throws as soon as its storage is named.
+async function checkWithoutStorage() {
+  await openTab();
+  await send("Page.addScriptToEvaluateOnNewDocument", {
+    source: `Object.defineProperty(window, "localStorage", { get() { throw new DOMException("", "SecurityError") } })`,
+  });
+  await open("?night=13", ".chart .pen");
+  await clickPoints([[291, 291], [174, 406], [291, 291], [480, 480]]);
+  await waitFor(`.ending [aria-label="3 of 3 stars"]`);
+}
+
 try {
   await openTab();
   await checkMenu("?night=1", [".chart", 20, 440]);
@@ -332,6 +343,7 @@ try {
   await checkSilentReturn();
   await checkInterruption();
   await checkFirstTouch();
+  await checkWithoutStorage();
 } finally {
   chromium.kill();
   await exited;

@@ -154,3 +154,111 @@ test "a browser that keeps nothing plays as before, and isn't complained of at e
   // This is the notice that the stars were lost.
   expect tab.screen().contains("saved")
 }
+
+test "two tabs on one night don't move each other's pen, and the last change is kept" {
+  (first, second) = (open_tab("/?night=13"), open_tab("/?night=13"))
+  first.press("right")
+  for _ in 0..2 { second.press("up") }
+  wait(1s)
+  expect pen(first) == (1, 0) and pen(second) == (0, 2) and pen(open_tab("/?night=13")) == (0, 2)
+  first.press("right")
+  wait(1s)
+  expect pen(first) == (2, 0) and pen(second) == (0, 2) and pen(open_tab("/?night=13")) == (2, 0)
+  second.click("Undo")
+  expect pen(first) == (2, 0) and pen(open_tab("/?night=13")) == (0, 1)
+}
+
+test "a tab that changes nothing leaves the other's line, unless it starts over" {
+  (idle, busy) = (open_tab("/?night=13"), open_tab("/?night=13"))
+  busy.press("up")
+  for key in ["left", "ctrl+z", "ctrl+shift+z"] { idle.press(key) }
+  idle.hide()
+  idle.show()
+  choose(idle, "The Dovecote")
+  idle.close()
+  expect pen(open_tab("/?night=13")) == (0, 1)
+
+  busy.click("Undo")
+  blank = open_tab("/?night=13")
+  busy.click("Redo")
+  blank.click("Start over")
+  expect pen(busy) == (0, 1) and pen(open_tab("/?night=13")) == (0, 0)
+}
+
+test "watching an escape again doesn't forget a line that another tab has begun since" {
+  set_time_limit(120s)
+  finished = open_tab("/?night=1")
+  player.escape(finished, player.gatehouse_route)
+  other = open_tab("/?night=1")
+  other.press("up")
+  finished.click("Watch again")
+  wait(6s)
+  expect finished.count(css(".ending")) == 1
+  finished.reload()
+  expect pen(finished) == (0, 1)
+}
+
+test "leaving in the middle of a stroke loses nothing that came before it" {
+  tab = open_tab("/?night=13")
+  for _ in 0..3 { tab.press("right") }
+  tab.key_down("up")
+  wait(100ms)
+  drawn = line(tab)
+  tab.close()
+  expect drawn.starts_with("0.0,480.0 3.0,480.0 3.0,") and line(open_tab("/?night=13")) == drawn
+}
+
+test "a reload doesn't put the guard back to sleep or take back the owl, but Start over does" {
+  set_time_limit(120s)
+  tab = open_tab("/?night=1")
+  player.stroke(tab, [(300, 0), (29, 60), (300, 60), (50, 120), (300, 120)])
+  tab.click("Undo")
+  tab.click("Ask the owl")
+  tab.reload()
+  expect pen(tab) == (0, 0) and tab.count(css(".tug")) == 3 and tab.count(css(".hint")) == 1
+  expect tab.texts(css(".tugs p")) == ["The guard is awake"]
+
+  fresh = open_tab("/?night=1")
+  fresh.click("Start over")
+  fresh.reload()
+  expect fresh.count(css(".tug, .hint")) == 0
+  player.escape(tab, player.gatehouse_route)
+  expect tab.texts(css(".ending h3")) == ["Over the wall! ★☆☆"]
+}
+
+test "a tug that moves nothing is kept too" {
+  tab = open_tab("/?night=1")
+  tab.key_down("right")
+  wait(2s)
+  tab.close()
+  expect open_tab("/?night=1").count(css(".tug")) == 1
+}
+
+test "what can't be read, or is another night's, opens at the start and harms nothing else" {
+  tab = open_blank_tab()
+  tab.store(:local, "two-over-the-wall.progress", `{"best_by_night":[[1,3]]}`)
+  tab.visit("/?night=9")
+  tab.press("up")
+  dovecote = tab.stored(:local, key(9)) else panic("nothing was kept")
+  tab.store(:local, key(13), each("", "null", "[1,", dovecote.first_bytes(40), dovecote))
+  tab.visit("/?night=13")
+  expect pen(tab) == (0, 0)
+  tab.press("right")
+  tab.reload()
+  expect pen(tab) == (1, 0)
+  tab.visit("/?night=9")
+  tab.click("Nights")
+  expect pen(tab) == (0, 1) and tab.is_visible("3 of 48 stars")
+}
+
+test "a change that can't be kept leaves no older line, and the next that can keeps it all" {
+  tab = open_tab("/?night=13")
+  tab.press("up")
+  tab.set_storage_full(true)
+  tab.click("Ask the owl")
+  expect pen(tab) == (0, 1) and pen(open_tab("/?night=13")) == (0, 0)
+  tab.set_storage_full(false)
+  tab.press("up")
+  tab.reload()
+  expect pen(tab) == (0, 2) and tab.count(css(".hint")) == 1
+}
