@@ -20,6 +20,12 @@ test "How to play explains locks" {
   expect tab.has_text(role(:dialog), "within 8 steps of it")
 }
 
+test "How to play says that a night can be left" {
+  tab = open_tab("/")
+  tab.click("How to play")
+  expect tab.has_text(role(:dialog), "You can leave a night and take it up again later")
+}
+
 test "an arrow that's let go behind a dialog doesn't stay held" {
   tab = open_tab("/")
   tab.key_down("up")

@@ -21,6 +21,7 @@ pub view Help(on.close) {
       <KeyCaps keys="down"/> " " <KeyCaps keys="up"/> " move Bruno, and "
       <KeyCaps keys="mod+z"/> " takes back a stroke."
     </p>
+    <p>"You can leave a night and take it up again later, since this browser keeps your line."</p>
     <h3>"Locks"</h3>
     <p>
       "On some roofs the balloon is chained. Each lock is a pair of levers, one on each side, so it’s "
