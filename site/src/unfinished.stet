@@ -12,6 +12,9 @@ pub fn find(number: Int, checked: CheckedRoof) -> Attempt? {
 }
 
 pub fn keep(number: Int, attempt: Attempt) {
+  // Keeping a line can't touch the stars, or another night's line.
+  claim before Storage.set(_, changed, _) { changed == "two-over-the-wall.night.{number}" }
+
   // If there's no room, an older line would come back without the tugs and the hint since then.
   if attempt.is_over() or not Storage.set(:local, key(number), kept.encode(attempt)) {
     _ = Storage.set(:local, key(number), none)
