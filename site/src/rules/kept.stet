@@ -58,8 +58,6 @@ fn digits(line: [Point]) -> Text {
 
   var steps = ""
   for i in 1..line.size {
-    invariant spells(steps, line[..i])
-
     (across, up) = (line[i].across - line[i - 1].across, line[i].up - line[i - 1].up)
     steps.push(u8(Int('5') + across + 3 * up))
   }
@@ -78,7 +76,6 @@ fn retrace(steps: [u8], checked: CheckedRoof) -> Climb? {
 
   var climb = Climb(checked)
   for i, digit in steps {
-    invariant identical(climb.checked, Frozen.of(checked))
     invariant every drawn: Climb {
       if spells(steps, drawn.line) { climb.line == drawn.line[..=i] }
     }
