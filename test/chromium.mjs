@@ -1,7 +1,7 @@
 #!/usr/bin/env node
 // Drives the built site in Chromium, for what a page test can't see or do: whether a menu was held
-// back, which pixels the lantern lights, a jump over several entries of the history, when notes
-// are played, and a browser that allows no storage.
+// back, which pixels the lantern lights, a jump over several entries of the history, a page from
+// the browser's cache, when notes are played, and a browser that allows no storage.
 import assert from "node:assert/strict";
 import { spawn } from "node:child_process";
 import { once } from "node:events";
@@ -170,6 +170,22 @@ async function checkJumpBetweenDrafts() {
   await waitFor(`.ridge[points="-500.0,0.0 -300.0,-300.0 0.0,-600.0 500.0,0.0"]`);
 }
 
+// Back can bring a whole page out of the browser's cache, just as it was left.
+async function checkCachedPage() {
+  await open("?night=13", ".chart .pen");
+  await clickPoints([[100, 100]]);
+  await inPage(() => window.isCached = true);
+  await open("?night=13&again", `.pen[transform="translate(100.0,380.0)"]`);
+  await until(() => !window.isCached && !!document.querySelector(".pen"), "the second page never opened");
+  await clickPoints([[200, 200]]);
+  await waitFor(`.pen[transform="translate(200.0,280.0)"]`);
+  const { entries, currentIndex } = await send("Page.getNavigationHistory");
+  await send("Page.navigateToHistoryEntry", { entryId: entries[currentIndex - 1].id });
+  await until(() => window.isCached, "the first page didn't come from the cache");
+  await waitFor(`.pen[transform="translate(200.0,280.0)"]`);
+  await waitFor(".tools :first-child:disabled");
+}
+
 // Runs before the page's own code, and keeps each note that's started. `wait` is how long the note
 // was left waiting for the sound to run, in milliseconds, and `delay` is how far ahead it was set, in
 // seconds.
@@ -335,6 +351,7 @@ try {
   await checkMenu("?build=5__20x30", [".editor", 300, -300]);
   await checkMenu("?build=5__&locks=200x200", [".chart", 200, 280]);
   await checkJumpBetweenDrafts();
+  await checkCachedPage();
   const [lantern, moon] = [await reachOf("lantern"), await reachOf("moon")];
   assert(Math.abs(lantern - 50) < 1, `the lantern reaches ${lantern} steps`);
   assert(moon > 500, `the moon reaches only ${moon} steps`);

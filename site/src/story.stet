@@ -11,8 +11,20 @@ import ./unfinished
 pub view Story(night: Night) {
   live checked = night.plan.checked() else panic("a night was offered without a route")
   var resumed = unfinished.find(night.number, @checked)
+  var openings = 1
+
+  // Back can bring the whole page out of the browser's cache, with a line that's out of date.
+  task reopen {
+    loop {
+      await Window.wait_for(["pagehide"])
+      await Window.wait_for(["pageshow"])
+      @resumed = unfinished.find(night.number, @checked)
+      @openings += 1
+    }
+  }
 
   <Play
+    key={@openings}
     light={night.light}
     checked={@checked}
     resumed={@resumed}
