@@ -198,3 +198,71 @@ test "the goal is the castle's balloon, and fills its badge, in a climb and in t
   expect badge.y <= balloon.y and balloon.y + balloon.height <= badge.y + badge.height
   expect balloon.height > badge.height * 0.8 and balloon.overlaps(badge)
 }
+
+// Each step of a straight line, after its first point.
+fn straight(from: (Int, Int), to: (Int, Int)) -> List<(Int, Int)> {
+  (across, up) = (to.0 - from.0, to.1 - from.1)
+  steps = max(across.abs(), up.abs())
+  List.filled_by(
+    steps,
+    i => (
+      from.0 + (2 * across * (i + 1) + steps).floor_div(2 * steps),
+      from.1 + (2 * up * (i + 1) + steps).floor_div(2 * steps),
+    ),
+  )
+}
+
+test "a drag that cuts a corner takes the knot round it, in one stroke and with no tug" {
+  set_time_limit(120s)
+  is_touch = each(false, true)
+  tab = open_tab("/?night=13")
+  tab.set_frame_rate(10)
+  if is_touch { tab.resize(390, 800) }
+  chart = css(".chart")
+  stroke(tab, [(240, 250)])
+  if is_touch { tab.finger_down(chart, 240.0, 230.0) } else { tab.pointer_down() }
+  for (across, up) in straight((240, 250), (258, 290)) + straight((258, 290), (230, 320)) {
+    if is_touch {
+      tab.finger_move(chart, F64(across), F64(480 - up))
+    } else {
+      point(tab, across, up)
+    }
+  }
+
+  if is_touch { tab.finger_up() } else { tab.pointer_up() }
+  expect tab.count(css(".tug")) == 0
+  expect (pen(tab).0 - 230).abs() <= 4 and (pen(tab).1 - 320).abs() <= 4
+  tab.click("Undo")
+  expect pen(tab) == (240, 250)
+}
+
+test "a quick drag by safe points isn't stranded by a corner between two of them" {
+  tab = open_tab("/?night=1")
+  player.clicks(tab, [(170, 300), (267, 214)])
+  stroke(tab, [(267, 214), (273, 208), (279, 202), (285, 203), (291, 209), (297, 215), (303, 221)])
+  expect pen(tab) == (303, 221) and tab.count(css(".tug")) == 0
+}
+
+test "the knot goes round by 20 steps and not by 21, in every light" {
+  set_time_limit(120s)
+  light = each("moon", "lantern", "dark")
+  tab = open_tab("/?roof=6_14x44.28x12_17x42.31x14&light={light}")
+  player.clicks(tab, [(240, 250), (259, 290), (238, 311)])
+  expect (pen(tab).0 - 238).abs() <= 4 and (pen(tab).1 - 311).abs() <= 4
+  expect tab.count(css(".tug")) == 0
+  tab.click("Start over")
+  player.clicks(tab, [(240, 250), (259, 290), (237, 312)])
+  expect pen(tab) == (259, 290) and tab.count(css(".tug")) == 1
+}
+
+test "a drag deep into a wall still tugs, and so does a click across it" {
+  set_time_limit(120s)
+  tab = open_tab("/?night=13")
+  tab.set_frame_rate(10)
+  stroke(tab, [(240, 250)])
+  stroke(tab, [(240, 250)] + straight((240, 250), (215, 290)))
+  expect pen(tab) == (238, 267) and tab.count(css(".tug")) == 1
+  tab.click("Start over")
+  player.clicks(tab, [(240, 250), (240, 330)])
+  expect pen(tab) == (240, 269) and tab.count(css(".tug")) == 1
+}
