@@ -83,6 +83,15 @@ pub fn Attempt.pull_toward(edit self, target: Point) {
   claim @is_over() or keeps_clear(@climb, old @climb.line.size)
   claim @tugs == old @tugs or @climb.tip().steps_to(target) > 14
 
+  // The pen is never stranded a short way round from the pointer, and a hard pull is never free.
+  claim if not @is_over() and @climb.tip().steps_to(target) > 4 {
+    @climb.roof().is_far(@climb.tip(), target)
+  }
+
+  claim if not @is_over() and @climb.tip().steps_to(target) > 14 {
+    @tugs.last() is some(last) and last.steps_to(@climb.tip()) <= 36
+  }
+
   @draw(climb => {
     climb.draw_toward(target)
     if climb.tip().steps_to(target) <= sliding_reach { climb.slide_toward(target) }

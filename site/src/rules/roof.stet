@@ -111,6 +111,17 @@ pub spec fn Roof.is_cut_off(self, from: Point, goal: Goal) -> Bool {
   every line: AnyLine { not @is_route(from, goal, line.points) }
 }
 
+// Whether it would take more than 20 allowed steps to come within 4 of the target.
+pub spec fn Roof.is_far(self, from: Point, target: Point) -> Bool {
+  every line: AnyLine {
+    if line.points.first() == from
+        and line.points[line.points.size - 1].steps_to(target) <= 4
+        and every i in 1..line.points.size { @allows_step(line.points[i - 1], line.points[i]) } {
+      line.points.size - 1 > 20
+    }
+  }
+}
+
 // The gap as a share of the slack, which is from -1 to 1 at a safe point. This and `is_taut` are
 // only for show.
 pub fn Roof.strain(self, point: Point) -> F64 { F64(@gap(point)) / F64(@slack) }
