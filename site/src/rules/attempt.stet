@@ -95,6 +95,7 @@ pub fn Attempt.pull_toward(edit self, target: Point) {
   @draw(climb => {
     climb.draw_toward(target)
     if climb.tip().steps_to(target) <= sliding_reach { climb.slide_toward(target) }
+    climb.go_round_to(target)
   })
 
   if @climb.tip().steps_to(target) > tug_reach { @tug() }

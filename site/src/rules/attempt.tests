@@ -275,3 +275,24 @@ test "all along a night's route, a pull goes round just when it should, by the f
     }
   }
 }
+
+test "the way round a corner opens a lock that it passes, and Undo shuts it" {
+  var attempt =
+    Attempt(checked(Plan([(14, 44), (28, 12)], [(17, 42), (31, 14)], 6, locks: [at(258, 302)])))
+  for target in [at(240, 250), at(259, 290)] { attempt.pull_toward(target) }
+  attempt.begin_stroke()
+  attempt.pull_toward(at(238, 311))
+  expect attempt.climb.opened() == [true]
+  attempt.undo()
+  expect attempt.climb.tip() == at(259, 290) and attempt.climb.opened() == [false]
+}
+
+test "the way round a corner begins the finish, though an arrow key never goes round" {
+  // Pip's last gutter is at step 452, and to let him into it, Bruno has to be back at step 456.
+  var attempt = Attempt(checked(Plan([(48, 60), (49, 55)], [], 2)))
+  for target in [at(424, 470), at(446, 460)] { attempt.pull_toward(target) }
+  for _ in 0..30 { attempt.nudge((1, 1)) }
+  expect attempt.climb.tip().across < 452 and attempt.climb.tip().up > 456
+  attempt.pull_toward(at(468, 470))
+  expect attempt.stars() == 3 and attempt.tugs.is_empty()
+}

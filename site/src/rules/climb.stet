@@ -1,4 +1,5 @@
 // The player's line on the chart. Whatever the page does to it, it stays a legal line.
+import ./detour
 import ./locks { is_escape, is_open }
 import ./roof { Point, Roof, directions, start }
 import ./route { CheckedRoof }
@@ -87,10 +88,29 @@ proof fn shares_creep(distance: Int, part: Int, whole: Int) {
 // this, the pen would stick each time that a hand brushed the edge.
 pub fn Climb.slide_toward(edit self, target: Point) {
   claim distance_squared(@tip(), target) <= distance_squared(old @tip(), target)
+  claim if (old @tip()).steps_to(target) <= 4 { @tip().steps_to(target) <= 4 }
 
   while @nearer_step(target) is some(next) {
+    invariant if (old @tip()).steps_to(target) <= 4 { @tip().steps_to(target) <= 4 }
+
+    proof stays_near(@tip(), next, target)
     if not @step(next) { return }
   }
+}
+
+// Sliding can't get round an inside corner, since the first steps lead away from the target.
+pub fn Climb.go_round_to(edit self, target: Point) {
+  claim @is_over() or @tip().steps_to(target) <= 4 or @roof().is_far(@tip(), target)
+  claim if @roof().is_far(old @tip(), target) { @line == old @line }
+
+  way = detour.find(@roof(), @tip(), target) else return
+  for i in 1..way.size {
+    invariant @is_over() or @tip() == way[i - 1]
+
+    _ = @step(way[i])
+  }
+
+  @slide_toward(target)
 }
 
 fn Climb.nearer_step(self, target: Point) -> Point? {
@@ -104,4 +124,10 @@ fn Climb.nearer_step(self, target: Point) -> Point? {
 
 fn distance_squared(a: Point, b: Point) -> Int {
   (a.across - b.across).pow(2) + (a.up - b.up).pow(2)
+}
+
+// A step that's nearer as the crow flies never leaves the 4 steps around the target.
+proof fn stays_near(from: Point, to: Point, target: Point) {
+  require from.steps_to(to) == 1 and distance_squared(to, target) < distance_squared(from, target)
+  claim if from.steps_to(target) <= 4 { to.steps_to(target) <= 4 }
 }

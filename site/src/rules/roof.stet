@@ -111,14 +111,18 @@ pub spec fn Roof.is_cut_off(self, from: Point, goal: Goal) -> Bool {
   every line: AnyLine { not @is_route(from, goal, line.points) }
 }
 
+pub spec fn Roof.is_line(self, from: Point, line: [Point]) -> Bool {
+  line.first() == from and every i in 1..line.size { @allows_step(line[i - 1], line[i]) }
+}
+
+pub spec fn Roof.leads_near(self, from: Point, target: Point, line: [Point]) -> Bool {
+  @is_line(from, line) and line[line.size - 1].steps_to(target) <= 4
+}
+
 // Whether it would take more than 20 allowed steps to come within 4 of the target.
 pub spec fn Roof.is_far(self, from: Point, target: Point) -> Bool {
   every line: AnyLine {
-    if line.points.first() == from
-        and line.points[line.points.size - 1].steps_to(target) <= 4
-        and every i in 1..line.points.size { @allows_step(line.points[i - 1], line.points[i]) } {
-      line.points.size - 1 > 20
-    }
+    if @leads_near(from, target, line.points) { line.points.size - 1 > 20 }
   }
 }
 
