@@ -18,7 +18,6 @@ pub fn find(roof: Roof, from: Point, target: Point) -> List<Point>? {
     roof.is_far(from, target)
   }
 
-  proof out_of_range(roof, from, target)
   if from.steps_to(target) > near_enough + most_steps { return none }
 
   var ways: List<List<Point>> = [[from]], reached = Set.of([from])
@@ -29,6 +28,7 @@ pub fn find(roof: Roof, from: Point, target: Point) -> List<Point>? {
         or (point.steps_to(target) > near_enough and is_surrounded(roof, reached, point))
     }
 
+    // No shorter way has been missed, so the first that's near enough is the shortest.
     invariant has_all_within(roof, from, steps, reached)
     invariant every line: AnyLine {
       if roof.leads_near(from, target, line.points) { line.points.size > steps }
@@ -120,8 +120,4 @@ proof fn spreads(roof: Roof, from: Point, steps: Int, earlier: Set<Point>, reach
       prove roof.allows_step(line.points[steps], line.points[steps + 1])
     }
   }
-}
-
-proof fn out_of_range(roof: Roof, from: Point, target: Point) {
-  claim if from.steps_to(target) > 24 { roof.is_far(from, target) }
 }
