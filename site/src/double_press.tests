@@ -83,3 +83,88 @@ test "a double click outside the list draws nothing, and quick clicks on the cha
   clicks(tab, [(120, 120)])
   expect pen(tab) == (120, 120)
 }
+
+test "in any window, a double press on any control of a dialog changes no night" {
+  set_time_limit(120s)
+  (width, height) = each((1280, 800), (390, 800), (844, 390))
+  tab = open_window("/?night=13", width, height)
+  tiles = List.filled_by(16, i => ("Nights", css(`.tile[href="?night=` + "{i + 1}" + `"]`)))
+  for (opener, control) in tiles + [("Nights", "Close"), ("How to play", "To the roof")] {
+    tab.click(opener)
+    tab.hover(control)
+    press_twice(tab, middle(tab, control), is_touch: width < 900)
+
+    // A step, a tug, a hint and Start over would each be kept.
+    expect (control, tab.stored_keys(:local)) == (control, [])
+    if tab.count(css("dialog")) > 0 { tab.press("escape") }
+  }
+}
+
+test "whatever opens a climb, a second press on it draws nothing, and a later one does" {
+  set_time_limit(120s)
+  (address, button, width, height) = each(
+    ("/?build=5__", "Climb it", 844, 390),
+    ("/?roof=torn", "Back to the story", 390, 800),
+    ("/?roof=5__", "Another roof", 1280, 800),
+    ("/?night=1", "Next night", 1280, 800),
+  )
+
+  tab = open_window(address, width, height)
+  if button == "Another roof" { player.escape(tab, [(480, 480)]) }
+  if button == "Next night" { player.escape(tab, player.gatehouse_route) }
+  place = middle(tab, button)
+  press(tab, place)
+
+  // The ending's buttons are clear of the chart, so this moves the chart beneath them.
+  if width == 1280 { tab.resize(600, 1000) }
+  press(tab, place)
+  expect is_untouched(tab)
+  wait(1s)
+  press(tab, place)
+  expect not is_untouched(tab)
+}
+
+test "a press counts if it's over half a second later or 40 px off, and else not even as a drag" {
+  set_time_limit(120s)
+  tab = open_window("/?roof=9__", 1280, 800)
+  for (delay, right, down, counts) in [
+    (0ms, 0.0, 0.0, false), (480ms, 0.0, 0.0, false), (520ms, 0.0, 0.0, true),
+    (0ms, 39.0, 0.0, false), (0ms, 0.0, -41.0, true), (0ms, -27.0, 27.0, false),
+    (0ms, 30.0, 30.0, true),
+  ] {
+    tab.click("How to play")
+    press(tab, on_chart(tab, 400.0, 400.0))
+    wait(delay)
+    second = on_chart(tab, 400.0, 400.0) + Vector(right, down)
+    tab.point_at(css("html"), second.x, second.y)
+    tab.pointer_down()
+    wait(1s)
+    player.point(tab, 100, 100)
+    tab.pointer_up()
+    expect (delay, right, down, not is_untouched(tab)) == (delay, right, down, counts)
+    tab.click("Start over")
+  }
+}
+
+test "a dialog that a key closes holds back no press" {
+  tab = open_window("/?night=13", 1280, 800)
+  tab.click("Nights")
+  inside = on_chart(tab, 100.0, 355.0)
+  press(tab, inside)
+  expect tab.count(css("dialog")) == 1
+  tab.press("escape")
+  press(tab, inside)
+  expect pen(tab) != (0, 0)
+}
+
+test "a double press that closes a dialog doesn't pick up a lock in the workshop" {
+  tab = open_window("/?build=5__&locks=440x440", 1280, 800)
+  tab.click("How to play")
+  press(tab, on_chart(tab, 440.0, 440.0))
+  player.stroke(tab, [(440, 440), (300, 300)])
+  wait(1s)
+  expect tab.address().contains("locks=440x440")
+  player.stroke(tab, [(440, 440), (300, 300)])
+  wait(1s)
+  expect tab.address().contains("locks=300x300")
+}
