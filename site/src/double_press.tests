@@ -168,3 +168,16 @@ test "a double press that closes a dialog doesn't pick up a lock in the workshop
   wait(1s)
   expect tab.address().contains("locks=300x300")
 }
+
+test "a double press that closes a dialog doesn't work a button beneath it" {
+  set_time_limit(120s)
+  tab = open_window("/?night=16", 1920, 945)
+  for key in ["up", "up", "ctrl+z"] { tab.press(key) }
+  for button in ["Undo", "Redo", "Start over", "Ask the owl"] {
+    place = middle(tab, button)
+    tab.click("How to play")
+    press_twice(tab, place)
+    expect tab.count(css("dialog")) == 0
+    expect (button, pen(tab), tab.count(css(".hint"))) == (button, (0, 1), 0)
+  }
+}

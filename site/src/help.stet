@@ -3,8 +3,8 @@ import widgets/shortcuts { KeyCaps }
 import ./rules/attempt { tugs_to_wake }
 import ./rules/locks { lever_reach }
 
-pub view Help(on.close) {
-  <dialog.Dialog class="help" aria-label="How to play" on.close={on.close()}>
+pub view Help(on.close, ...dialog) {
+  <dialog.Dialog class="help" aria-label="How to play" on.close={on.close()} ...>
     <h2 tabindex="-1" autofocus>"How to play"</h2>
     <p>
       "Each point on the chart stands for two places on the roof. Across is how far Pip has come, "

@@ -8,8 +8,8 @@ import ./rules/nights { Light, Night }
 import ./scene/skyline
 import ./shapes
 
-pub view Picker(on.close) {
-  <dialog.Dialog class="picker" aria-label="Choose a night" on.close={on.close()}>
+pub view Picker(on.close, ...dialog) {
+  <dialog.Dialog class="picker" aria-label="Choose a night" on.close={on.close()} ...>
     <header>
       <h2>"Sixteen nights"</h2>
       <p class="total">"{progress.total} of {nights.offered.size * 3} stars"</p>

@@ -4,6 +4,7 @@ import widgets/shortcuts
 import ./arrows { Arrows, is_arrow }
 import ./book { Book }
 import ./chart/chart { Chart, Grip }
+import ./double_press
 import ./ending { Ending }
 import ./frames { Frames }
 import ./gauge { Gauge, LockCount, Tugs }
@@ -130,15 +131,20 @@ pub view Play(
 }
 
 view Tools(attempt: Attempt, on.run: Command) {
+  // These lie beneath the list of nights, where a double press could otherwise wipe out a line.
+  fn press(click: PointerEvent, command: Command) {
+    if not double_press.is_second_half(click) { on.run(command) }
+  }
+
   <div class="tools">
-    <button disabled={not attempt.can_undo()} on.click={on.run(:undo)}>
+    <button disabled={not attempt.can_undo()} on.click={press(event, :undo)}>
       <Icon name={icons.undo_2}/>"Undo"
     </button>
-    <button disabled={not attempt.can_redo()} on.click={on.run(:redo)}>
+    <button disabled={not attempt.can_redo()} on.click={press(event, :redo)}>
       <Icon name={icons.redo_2}/>"Redo"
     </button>
-    <button on.click={on.run(:start_over)}><Icon name={icons.rotate_ccw}/>"Start over"</button>
-    <button disabled={attempt.is_over()} on.click={on.run(:ask_owl)}>
+    <button on.click={press(event, :start_over)}><Icon name={icons.rotate_ccw}/>"Start over"</button>
+    <button disabled={attempt.is_over()} on.click={press(event, :ask_owl)}>
       <Icon name={icons.bird}/>"Ask the owl"
     </button>
   </div>

@@ -3,6 +3,7 @@ import browser
 import widgets/toasts
 import ./addresses
 import ./book { Book, Heading }
+import ./double_press
 import ./new_roof { NewRoofButton }
 import ./play { Play }
 import ./rules/nights { Light }
@@ -49,7 +50,9 @@ pub view Refusal(title: Str, reason: Str) {
     <section class="refusal">
       <h2>{title}</h2>
       <p>{reason}</p>
-      <a class="button primary" href="?">"Back to the story"</a>
+      <a class="button primary" href="?" on.click={double_press.begin(event)}>
+        "Back to the story"
+      </a>
     </section>
   </Book>
 }

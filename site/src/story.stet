@@ -2,6 +2,7 @@
 import icons { Icon }
 import ./addresses
 import ./book { Heading }
+import ./double_press
 import ./new_roof { NewRoofButton }
 import ./play { Play }
 import ./progress
@@ -36,7 +37,7 @@ pub view Story(night: Night) {
     }
     view onward() {
       if nights.after(night.number) is some(next) {
-        <a class="button primary" href={addresses.of_night(next)} autofocus>
+        <a class="button primary" href={addresses.of_night(next)} autofocus on.click={double_press.begin(event)}>
           "Next night" <Icon name={icons.arrow_right}/>
         </a>
       } else {

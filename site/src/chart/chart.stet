@@ -1,4 +1,5 @@
 // The square in which the player draws.
+import ../double_press
 import ../rules/attempt { Attempt }
 import ../rules/nights { Light }
 import ../rules/plan { Plan }
@@ -84,8 +85,9 @@ pub fn position(event: PointerEvent) -> Vector {
 }
 
 // A press on the pen picks it up without moving it, and one on the square or the balloon draws a
-// line to there. Any other is a slip.
+// line to there. Any other is a slip, and so is the rest of a double press that uncovered the chart.
 fn take_hold(tip: Point, event: PointerEvent) -> Grip? {
+  if double_press.is_second_half(event) { return none }
   offset = place(tip) - position(event)
   reach = if event.touch { 36.0 } else { 12.0 }
   if offset.x.hypot(offset.y) <= reach { return Grip { pointer: event.id, offset } }

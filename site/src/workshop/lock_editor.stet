@@ -3,6 +3,7 @@ import ../arrows { is_arrow }
 import ../chart/chart { Preview }
 import ../chart/layout { place }
 import ../chart/padlock { Padlock }
+import ../double_press
 import ../rules/plan { Plan }
 import ../rules/roof { Point }
 import ../shapes
@@ -27,6 +28,11 @@ pub view LockEditor(plan: Plan, route: [Point], on.drag: Plan, on.step: Plan) {
     var draft = copy plan
     draft.locks[index] = to
     draft
+  }
+
+  fn pick_up(event: PointerEvent, index: Int) {
+    if event.button != 0 or double_press.is_second_half(event) { return }
+    @grip = Grip { pointer: event.id, index }
   }
 
   fn follow(event: PointerEvent) {
@@ -61,7 +67,7 @@ pub view LockEditor(plan: Plan, route: [Point], on.drag: Plan, on.step: Plan) {
         role="button"
         tabindex="0"
         aria-label="Lock {index + 1}, at step {lock.across} for Pip and {lock.up} for Bruno"
-        on.pointerdown={if event.button == 0 { @grip = Grip { pointer: event.id, index } }}
+        on.pointerdown={pick_up(event, index)}
         on.pointermove={}
         on.keydown={press(event, index)}
       >

@@ -3,6 +3,7 @@ import icons { Icon }
 import router
 import ../addresses
 import ../book { Book, Heading }
+import ../double_press
 import ../rules/inventing
 import ../rules/nights { Light }
 import ../rules/plan { Plan }
@@ -36,6 +37,11 @@ pub view Workshop(plan: Plan, light: Light) {
     revise(inventing.invent(Random.below(Int.max_value())))
   }
 
+  fn climb(click: PointerEvent) {
+    double_press.begin(click)
+    router.push(addresses.of_roof(plan, light))
+  }
+
   <Book is_building={true}>
     <Heading label="Workshop" title="Build a Roof">
       "Drag corners and locks. − removes marked corners. Your browser’s Back undoes an edit."
@@ -45,7 +51,7 @@ pub view Workshop(plan: Plan, light: Light) {
       <button
         class="primary"
         disabled={@route is none}
-        on.click={router.push(addresses.of_roof(plan, light))}
+        on.click={climb(event)}
       >
         "Climb it"
         <Icon name={icons.arrow_right}/>
