@@ -262,3 +262,36 @@ test "a change that can't be kept leaves no older line, and the next that can ke
   tab.reload()
   expect pen(tab) == (0, 2) and tab.count(css(".hint")) == 1
 }
+
+test "choosing the night that's showing opens it again after another tab's change, or an escape" {
+  set_time_limit(120s)
+  (first, second) = (open_tab("/?night=13"), open_tab("/?night=13"))
+  clicks(second, [(291, 291), (174, 406)])
+  second.close()
+  expect pen(first) == (0, 0)
+  choose(first, "The Smithy")
+  expect pen(first) == (174, 406) and locks(first) == ("1 of 1 locks open", "1")
+  expect first.is_disabled("Undo")
+
+  clicks(first, [(291, 291)])
+  choose(first, "The Smithy")
+  expect pen(first) == (291, 291)
+  first.click("Undo")
+  expect pen(first) == (174, 406)
+
+  player.escape(first, [(291, 291), (480, 480)])
+  expect first.count(css(".ending")) == 1
+  choose(first, "The Smithy")
+  expect first.count(css(".ending")) == 0 and pen(first) == (0, 0)
+  first.click("Nights")
+  expect first.texts(css(".tile"))[12] == "13. The Smithy ★★★"
+}
+
+test "in a browser that keeps nothing, choosing the night that's showing leaves its line" {
+  tab = open_blank_tab()
+  tab.set_storage_full(true)
+  tab.visit("/?night=13")
+  clicks(tab, [(100, 100)])
+  choose(tab, "The Smithy")
+  expect pen(tab) == (100, 100) and tab.is_enabled("Undo")
+}
