@@ -295,3 +295,80 @@ test "in a browser that keeps nothing, choosing the night that's showing leaves 
   choose(tab, "The Smithy")
   expect pen(tab) == (100, 100) and tab.is_enabled("Undo")
 }
+
+type Visitor = first | second
+type Move = step | undo | start_over | choose | reload
+type Moves = List<(Visitor, Move)> where it.size <= 14
+
+// A tab whose line only ever goes up, by a step in each stroke.
+data ModelTab { up: Int = 0, strokes: Int = 0, is_behind: Bool = false }
+
+fn expect_tabs_follow_model(moves: [(Visitor, Move)]) {
+  tabs = [open_tab("/?night=13"), open_tab("/?night=13")]
+  var models = [ModelTab {}, ModelTab {}], kept_up = 0
+  for (visitor, move) in moves {
+    (i, tab) = (Int(visitor), tabs[Int(visitor)])
+    var model = models[i]
+    is_change = move is :step | :start_over or (move == :undo and model.strokes > 0)
+    match move {
+      :step => {
+        tab.press("up")
+        model = ModelTab { up: model.up + 1, strokes: model.strokes + 1 }
+      }
+      :undo => {
+        tab.press("ctrl+z")
+        if is_change {
+          model = ModelTab { up: model.up - 1, strokes: model.strokes - 1 }
+        }
+      }
+      :start_over => {
+        tab.click("Start over")
+        model = ModelTab {}
+      }
+      :choose => {
+        choose(tab, "The Smithy")
+        if model.is_behind { model = ModelTab { up: kept_up } }
+      }
+      :reload => {
+        tab.reload()
+        model = ModelTab { up: kept_up }
+      }
+    }
+
+    models[i] = model
+    if is_change and model.up != kept_up {
+      kept_up = model.up
+      models[1 - i].is_behind = true
+    }
+
+    wait(1s)
+    for j, shown in tabs {
+      expect (pen(shown), shown.is_enabled("Undo")) == ((0, models[j].up), models[j].strokes > 0)
+    }
+  }
+}
+
+test "two tabs agree with a plain model, whatever each draws, undoes or chooses" (moves: Moves) {
+  set_time_limit(120s)
+
+  // Each tab chooses at the end, so that every run asks which of them is behind.
+  expect_tabs_follow_model(moves + [(:first, :choose), (:second, :choose)])
+}
+
+test "a change in another tab counts, even if it's undone, and until this tab makes its own" {
+  set_time_limit(120s)
+  expect_tabs_follow_model([
+    (:first, :step), (:second, :reload), (:second, :step), (:second, :undo), (:first, :choose),
+    (:second, :step), (:first, :step), (:first, :step), (:first, :choose), (:first, :undo),
+  ])
+}
+
+test "a tab that slept through another's change still opens the night again" {
+  tab = open_tab("/?night=13")
+  tab.press("up")
+  earlier = tab.stored(:local, key(13))
+  tab.press("right")
+  tab.store(:local, key(13), earlier, is_heard: false)
+  choose(tab, "The Smithy")
+  expect pen(tab) == (0, 1) and tab.is_disabled("Undo")
+}
