@@ -1,4 +1,4 @@
-import test_tabs { BrowserTab, css, open_blank_tab, wait }
+import test_tabs { BrowserTab, css, open_blank_tab, open_tab, wait }
 import ./player { attribute, clicks, pen }
 import ./shapes { Vector }
 
@@ -180,4 +180,12 @@ test "a double press that closes a dialog doesn't work a button beneath it" {
     expect tab.count(css("dialog")) == 0
     expect (button, pen(tab), tab.count(css(".hint"))) == (button, (0, 1), 0)
   }
+}
+
+test "a double click that opens the showing night again draws nothing either" {
+  tab = open_window("/?night=12", 1280, 800)
+  open_tab("/?night=12").press("up")
+  tab.click("Nights")
+  press_twice(tab, middle(tab, css(".tile", showing: "The Crown")))
+  expect pen(tab) == (0, 1) and tab.count(css(".tug")) == 0
 }

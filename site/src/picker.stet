@@ -8,7 +8,12 @@ import ./rules/nights { Light, Night }
 import ./scene/skyline
 import ./shapes
 
-pub view Picker(on.close, ...dialog) {
+pub view Picker(on.choose: Int, on.close, ...dialog) {
+  fn pick(number: Int) {
+    on.choose(number)
+    on.close()
+  }
+
   <dialog.Dialog class="picker" aria-label="Choose a night" on.close={on.close()} ...>
     <header>
       <h2>"Sixteen nights"</h2>
@@ -22,23 +27,23 @@ pub view Picker(on.close, ...dialog) {
         title={light.title}
         effect={light.effect}
         listed={nights.offered.filter(it => it.light == light and it.plan.locks.is_empty())}
-        on.pick={on.close()}
+        on.pick={pick(value)}
       />
     }
     <Chapter
       title="Locks and chains"
       effect="Open every lock to free the balloon."
       listed={nights.offered.filter(it => not it.plan.locks.is_empty())}
-      on.pick={on.close()}
+      on.pick={pick(value)}
     />
   </dialog.Dialog>
 }
 
-view Chapter(title: Str, effect: Str, listed: [Night], on.pick) {
+view Chapter(title: Str, effect: Str, listed: [Night], on.pick: Int) {
   <section>
     <h3>"{title} " <small>{effect}</small></h3>
     <div class="nights">
-      for night in listed { <Tile night={night} on.pick={on.pick()}/> }
+      for night in listed { <Tile night={night} on.pick={on.pick(night.number)}/> }
     </div>
   </section>
 }

@@ -6,6 +6,7 @@ import ./double_press
 import ./new_roof { NewRoofButton }
 import ./play { Play }
 import ./progress
+import ./rules/attempt { Attempt }
 import ./rules/nights { Night }
 import ./unfinished
 
@@ -14,13 +15,49 @@ pub view Story(night: Night) {
   var resumed = unfinished.find(night.number, @checked)
   var openings = 1
 
+  // What was kept when this tab last opened or changed the night, and whether the night has since
+  // been escaped here, or changed in another tab.
+  var last_seen = unfinished.text(night.number)
+  var is_stale = false
+
+  fn open_again() {
+    @resumed = unfinished.find(night.number, @checked)
+    @last_seen = unfinished.text(night.number)
+    @is_stale = false
+    @openings += 1
+  }
+
+  fn keep(attempt: Attempt) {
+    unfinished.keep(night.number, attempt)
+    @last_seen = unfinished.text(night.number)
+    @is_stale = attempt.is_over()
+  }
+
+  fn look_for_change() {
+    if unfinished.text(night.number) != @last_seen { @is_stale = true }
+  }
+
+  // Any other night has its own address, which opens it.
+  fn choose(number: Int) {
+    if number != night.number { return }
+    look_for_change()
+    if @is_stale { open_again() }
+  }
+
+  // Another tab's change counts even if it's undone before the night is chosen.
+  task watch_other_tabs {
+    loop {
+      await Window.wait_for(["storage"])
+      look_for_change()
+    }
+  }
+
   // Back can bring the whole page out of the browser's cache, with a line that's out of date.
   task reopen {
     loop {
       await Window.wait_for(["pagehide"])
       await Window.wait_for(["pageshow"])
-      @resumed = unfinished.find(night.number, @checked)
-      @openings += 1
+      open_again()
     }
   }
 
@@ -29,8 +66,9 @@ pub view Story(night: Night) {
     light={night.light}
     checked={@checked}
     resumed={@resumed}
-    on.change={unfinished.keep(night.number, value)}
+    on.change={keep(value)}
     on.escape={progress.record(night.number, value)}
+    on.choose_night={choose(value)}
   >
     view heading() {
       <Heading label="Night {night.number}" title={night.name}>{night.story}</Heading>

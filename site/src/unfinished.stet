@@ -1,5 +1,5 @@
-// Each night's unfinished attempt, which the browser keeps. It isn't a slot, since it's read only
-// as the night opens, and mustn't follow another tab.
+// Each night's unfinished attempt, which the browser keeps. It isn't a slot, since it's put back
+// only as the night opens, and mustn't follow another tab.
 import ./rules/attempt { Attempt }
 import ./rules/kept
 import ./rules/route { CheckedRoof }
@@ -7,8 +7,10 @@ import ./rules/route { CheckedRoof }
 // Each night has its own key, so that tabs on different nights can't lose each other's lines.
 fn key(number: Int) -> Text { "two-over-the-wall.night.{number}" }
 
+pub fn text(number: Int) -> Text? { Storage.get(:local, key(number)) }
+
 pub fn find(number: Int, checked: CheckedRoof) -> Attempt? {
-  kept.decode(try Storage.get(:local, key(number)), checked)
+  kept.decode(try text(number), checked)
 }
 
 pub fn keep(number: Int, attempt: Attempt) {

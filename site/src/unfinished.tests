@@ -1,3 +1,4 @@
+import random
 import test_tabs { BrowserTab, css, open_blank_tab, open_tab, wait }
 import ./player { attribute, clicks, locks, pen }
 import ./rules/nights
@@ -298,7 +299,6 @@ test "in a browser that keeps nothing, choosing the night that's showing leaves 
 
 type Visitor = first | second
 type Move = step | undo | start_over | choose | reload
-type Moves = List<(Visitor, Move)> where it.size <= 14
 
 // A tab whose line only ever goes up, by a step in each stroke.
 data ModelTab { up: Int = 0, strokes: Int = 0, is_behind: Bool = false }
@@ -348,16 +348,23 @@ fn expect_tabs_follow_model(moves: [(Visitor, Move)]) {
   }
 }
 
-test "two tabs agree with a plain model, whatever each draws, undoes or chooses" (moves: Moves) {
+test "two tabs agree with a plain model, whatever each draws, undoes or chooses" {
   set_time_limit(120s)
 
-  // Each tab chooses at the end, so that every run asks which of them is behind.
-  expect_tabs_follow_model(moves + [(:first, :choose), (:second, :choose)])
+  // Opening the tabs is slow, so this has a few long runs.
+  var rng = random.new(each(1, 2, 3))
+  expect_tabs_follow_model(
+    List.filled_by(
+      40,
+      _ => (Visitor.all[rng.below(Visitor.all.size)], Move.all[rng.below(Move.all.size)]),
+    )
+  )
 }
 
 test "a change in another tab counts, even if it's undone, and until this tab makes its own" {
   set_time_limit(120s)
   expect_tabs_follow_model([
+    (:second, :step), (:first, :choose),
     (:first, :step), (:second, :reload), (:second, :step), (:second, :undo), (:first, :choose),
     (:second, :step), (:first, :step), (:first, :step), (:first, :choose), (:first, :undo),
   ])
