@@ -1,7 +1,7 @@
 #!/usr/bin/env node
 // Drives the built site in Chromium, for what a page test can't see or do: whether a menu was held
 // back, which pixels the lantern lights, a jump over several entries of the history, a page from
-// the browser's cache, when notes are played, and a browser that allows no storage.
+// the browser's cache, when notes are played, a browser that allows no storage, and forced colors.
 import assert from "node:assert/strict";
 import { spawn } from "node:child_process";
 import { once } from "node:events";
@@ -119,6 +119,15 @@ async function checkMenu(query, place) {
   assert.equal(await isMenuHeldBack(place, 0), false, `no menu opens after a drag in ${place[0]}`);
 }
 
+// Each tab has this, to read a screenshot with.
+async function pixelsOf(base64) {
+  const png = Uint8Array.from(atob(base64), letter => letter.charCodeAt(0));
+  const picture = await createImageBitmap(new Blob([png]));
+  const canvas = new OffscreenCanvas(picture.width, picture.height).getContext("2d");
+  canvas.drawImage(picture, 0, 0);
+  return canvas.getImageData(0, 0, picture.width, picture.height);
+}
+
 // Draws a line from the start to (100, 100), and returns how many steps from it the safe region can
 // be seen. A pixel shows the region if it changes when the region is taken away.
 async function reachOf(light) {
@@ -130,13 +139,7 @@ async function reachOf(light) {
   await inPage(() => document.querySelectorAll(".safe").forEach(region => region.remove()));
   const after = (await send("Page.captureScreenshot")).data;
   return inPage(async pictures => {
-    const [shown, bare] = await Promise.all(pictures.map(async base64 => {
-      const png = Uint8Array.from(atob(base64), letter => letter.charCodeAt(0));
-      const picture = await createImageBitmap(new Blob([png]));
-      const canvas = new OffscreenCanvas(picture.width, picture.height).getContext("2d");
-      canvas.drawImage(picture, 0, 0);
-      return canvas.getImageData(0, 0, picture.width, picture.height);
-    }));
+    const [shown, bare] = await Promise.all(pictures.map(pixelsOf));
 
     // In red, the paper and the fog are over 200 apart. The frame and the margins are left out.
     const toChart = document.querySelector(".chart").getScreenCTM().inverse();
@@ -208,7 +211,7 @@ async function openTab() {
   const { targetId } = await send("Target.createTarget", { url: "about:blank" });
   session = (await send("Target.attachToTarget", { targetId, flatten: true })).sessionId;
   await send("Page.enable");
-  await send("Page.addScriptToEvaluateOnNewDocument", { source: `(${recordNotes})()` });
+  await send("Page.addScriptToEvaluateOnNewDocument", { source: `(${recordNotes})(); ${pixelsOf}` });
 }
 
 // Opens night 1 at its start, whatever line an earlier check left there.
@@ -345,6 +348,55 @@ async function checkWithoutStorage() {
   await waitFor(`.ending [aria-label="3 of 3 stars"]`);
 }
 
+function setColors(forced, scheme) {
+  const features = [{ name: "forced-colors", value: forced }, { name: "prefers-color-scheme", value: scheme }];
+  return send("Emulation.setEmulatedMedia", { features });
+}
+
+// The pixels that plainly change when `change` is called with each match of the selector: how many
+// there are, and their middle, as a share of the width of the element named by `frame`.
+async function changeIn(frame, selector, change) {
+  const clip = await inPage(it => {
+    const { x, y, width, height } = document.querySelector(it).getBoundingClientRect();
+    return { x, y, width, height, scale: 1 };
+  }, frame);
+  const before = (await send("Page.captureScreenshot", { clip })).data;
+  await inPage(`it => document.querySelectorAll(it).forEach(${change})`, selector);
+  const after = (await send("Page.captureScreenshot", { clip })).data;
+  return inPage(async pictures => {
+    const [first, second] = await Promise.all(pictures.map(pixelsOf));
+    const columns = [];
+    for (let i = 0; i < first.width * first.height; i++) {
+      const isChanged = [0, 1, 2].some(part => Math.abs(first.data[4 * i + part] - second.data[4 * i + part]) > 60);
+      if (isChanged) columns.push(i % first.width);
+    }
+
+    return { count: columns.length, middle: (columns.reduce((a, b) => a + b, 0) / columns.length) / first.width };
+  }, [before, after]);
+}
+
+const hide = element => element.style.visibility = "hidden";
+
+async function openAfresh(query, points, selector) {
+  await open(query, ".chart .pen");
+  await click(".tools :nth-child(3)");
+  await clickPoints(points);
+  await waitFor(selector);
+}
+
+async function checkForcedColors(scheme) {
+  await setColors("active", scheme);
+  await openAfresh("?night=9", [[100, 60]], `.marker.west[transform^="translate(100.0,"]`);
+  const slack = await changeIn(".tube", ".bubble", hide);
+  assert(slack.count > 100 && slack.middle > 0.5, `the bubble isn't right of the middle, in ${scheme}`);
+  await openAfresh("?night=9", [[100, 60], [200, 60]], ".taut");
+  const taut = await changeIn(".tube", ".bubble", hide);
+  assert(taut.count > 100 && taut.middle < 0.1, `a taut rope's bubble isn't at the left end, in ${scheme}`);
+  await openAfresh("?night=13", [[200, 0]], ".spent");
+  const spent = await changeIn(".crosses", ".spent", element => element.classList.remove("spent"));
+  assert(spent.count > 20 && spent.middle < 0.5, `the first cross looks like the others, in ${scheme}`);
+}
+
 try {
   await openTab();
   await checkMenu("?night=1", [".chart", 20, 440]);
@@ -355,6 +407,9 @@ try {
   const [lantern, moon] = [await reachOf("lantern"), await reachOf("moon")];
   assert(Math.abs(lantern - 50) < 1, `the lantern reaches ${lantern} steps`);
   assert(moon > 500, `the moon reaches only ${moon} steps`);
+  await checkForcedColors("light");
+  await checkForcedColors("dark");
+  await openTab();
   await checkMute();
   await checkFanfare();
   await checkSilentReturn();
