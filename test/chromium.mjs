@@ -397,6 +397,25 @@ async function checkForcedColors(scheme) {
   assert(spent.count > 20 && spent.middle < 0.5, `the first cross looks like the others, in ${scheme}`);
 }
 
+// In any colors, taking away something that a player goes by, or its state, changes the picture.
+async function checkAllShows(forced, scheme) {
+  await setColors(forced, scheme);
+  await openAfresh("?night=13", [[100, 100], [300, 100]], ".taut");
+  await click(".tools :nth-child(4)");
+  await waitFor(".hint");
+  const plain = element => element.classList.remove("taut", "spent");
+  const unseen = [];
+  for (const [frame, selector, change] of [
+    [".tube", ".taut", plain], [".tube", ".bubble", hide], [".crosses", ".spent", plain],
+    [".crosses", ".crosses span", hide], [".padlocks", ".padlocks span", hide],
+    ...[".pen", ".tug", ".hint", ".line", ".lock", ".goal", ".safe"].map(it => [".chart", `.chart ${it}`, hide]),
+  ]) {
+    if ((await changeIn(frame, selector, change)).count <= 20) unseen.push(selector);
+  }
+
+  assert.deepEqual(unseen, [], `${unseen.join(", ")} can't be seen, with forced colors ${forced}, in ${scheme}`);
+}
+
 try {
   await openTab();
   await checkMenu("?night=1", [".chart", 20, 440]);
@@ -407,8 +426,12 @@ try {
   const [lantern, moon] = [await reachOf("lantern"), await reachOf("moon")];
   assert(Math.abs(lantern - 50) < 1, `the lantern reaches ${lantern} steps`);
   assert(moon > 500, `the moon reaches only ${moon} steps`);
-  await checkForcedColors("light");
-  await checkForcedColors("dark");
+  await checkAllShows("none", "light");
+  for (const scheme of ["light", "dark"]) {
+    await checkAllShows("active", scheme);
+    await checkForcedColors(scheme);
+  }
+
   await openTab();
   await checkMute();
   await checkFanfare();
