@@ -19,6 +19,13 @@ p { margin: 0.2rem 0 0; font-size: 0.92rem; text-align: center; font-variant-num
 .padlocks span { display: flex; align-items: center }
 .open { color: var(--open) }
 
+/* Forced colors replace the page's own, so these use the system's, and differ in shape as well. */
+@media (forced-colors: active) {
+  .bubble { background: CanvasText }
+  .taut .bubble { background: Highlight; outline: 2px solid CanvasText; outline-offset: 2px }
+  .spent { forced-color-adjust: none; border-radius: 3px; background: CanvasText; color: Canvas; outline: 2px solid CanvasText }
+}
+
 /* Where there's little room, each reading takes two lines, whatever it says, so the chart stays put. */
 @container figures (width < 24rem) {
   p { line-height: 1.2 }
