@@ -1,91 +1,12 @@
 #!/usr/bin/env node
 // Drives the built site in Chromium, for what a page test can't see or do: whether a menu was held
 // back, which pixels the lantern lights, a jump over several entries of the history, a page from
-// the browser's cache, when notes are played, a browser that allows no storage, and forced colors.
+// the browser's cache, when notes are played, and a browser that allows no storage.
 import assert from "node:assert/strict";
-import { spawn } from "node:child_process";
-import { once } from "node:events";
-import { mkdtempSync, readFile } from "node:fs";
-import { rm } from "node:fs/promises";
-import { createServer } from "node:http";
-import { tmpdir } from "node:os";
-import { extname, join } from "node:path";
 import { setTimeout as sleep } from "node:timers/promises";
-
-const types = { ".html": "text/html", ".css": "text/css", ".js": "text/javascript" };
-const server = createServer((request, response) => {
-  const path = request.url.split("?")[0].replace(/\/$/, "/index.html");
-  readFile(join(process.env.SITE, path), (error, body) => {
-    response.writeHead(error ? 404 : 200, { "content-type": types[extname(path)] ?? "" }).end(body);
-  });
-}).listen(0, "127.0.0.1");
-
-// Chromium keeps its own sandbox unless stet has been told to go without it too.
-const profile = mkdtempSync(join(tmpdir(), "chromium-"));
-const chromium = spawn(
-  process.env.CHROME_PATH ?? "chromium",
-  ["--headless", "--remote-debugging-pipe", "--window-size=1280,900", `--user-data-dir=${profile}`]
-    .concat(process.env.STET_NO_BROWSER_SANDBOX === "1" ? ["--no-sandbox"] : []),
-  { stdio: ["ignore", "ignore", "ignore", "pipe", "pipe"], timeout: 120_000 },
-);
-const exited = once(chromium, "exit");
-
-// The DevTools protocol, in which each message is JSON and ends with a zero byte.
-const replies = new Map();
-let unread = "", session;
-chromium.stdio[4].setEncoding("utf8").on("data", text => {
-  const messages = (unread + text).split("\0");
-  unread = messages.pop();
-  for (const message of messages.map(JSON.parse)) replies.get(message.id)?.(message);
-});
-
-async function send(method, params = {}) {
-  const id = replies.size + 1;
-  const reply = new Promise(resolve => replies.set(id, resolve));
-  chromium.stdio[3].write(JSON.stringify({ id, method, params, sessionId: session }) + "\0");
-  const { result, error } = await Promise.race([reply, exited.then(() => ({ error: "it quit" }))]);
-  assert(!error, `${method}: ${JSON.stringify(error)}`);
-  return result;
-}
-
-async function inPage(action, ...values) {
-  const expression = `(${action})(...${JSON.stringify(values)})`;
-  const reply = await send("Runtime.evaluate", { expression, awaitPromise: true, returnByValue: true });
-  assert(!reply.exceptionDetails, JSON.stringify(reply.exceptionDetails));
-  return reply.result.value;
-}
-
-async function until(condition, complaint, ...values) {
-  for (let tries = 0; !(await inPage(condition, ...values)); tries++) {
-    assert(tries < 600, complaint);
-    await sleep(50);
-  }
-}
-
-function waitFor(selector) {
-  return until(it => !!document.querySelector(it), `${selector} never appeared`, selector);
-}
-
-function click(selector) {
-  return inPage(it => document.querySelector(it).click(), selector);
-}
-
-async function open(query, selector) {
-  await send("Page.navigate", { url: `http://127.0.0.1:${server.address().port}/${query}` });
-  await waitFor(selector);
-}
-
-// `x` and `y` are in the viewBox of the <svg> that the selector names.
-function onScreen([selector, x, y]) {
-  return inPage((selector, x, y) => {
-    const place = new DOMPoint(x, y).matrixTransform(document.querySelector(selector).getScreenCTM());
-    return { x: place.x, y: place.y };
-  }, selector, x, y);
-}
-
-async function mouse(type, button, buttons, place) {
-  await send("Input.dispatchMouseEvent", { type, button, buttons, clickCount: 1, ...await onScreen(place) });
-}
+import {
+  click, clickPoints, inPage, mouse, onScreen, open, openBlankTab, quit, send, until, waitFor,
+} from "./support/driver.mjs";
 
 // Drags a finger through these points of the chart, each given as [Pip's steps, Bruno's steps].
 async function swipe(points) {
@@ -117,15 +38,6 @@ async function checkMenu(query, place) {
   assert.equal(await isMenuHeldBack(place, 1), true, `a menu opened during a drag in ${place[0]}`);
   await mouse("mouseReleased", "left", 0, place);
   assert.equal(await isMenuHeldBack(place, 0), false, `no menu opens after a drag in ${place[0]}`);
-}
-
-// Each tab has this, to read a screenshot with.
-async function pixelsOf(base64) {
-  const png = Uint8Array.from(atob(base64), letter => letter.charCodeAt(0));
-  const picture = await createImageBitmap(new Blob([png]));
-  const canvas = new OffscreenCanvas(picture.width, picture.height).getContext("2d");
-  canvas.drawImage(picture, 0, 0);
-  return canvas.getImageData(0, 0, picture.width, picture.height);
 }
 
 // Draws a line from the start to (100, 100), and returns how many steps from it the safe region can
@@ -206,12 +118,8 @@ function recordNotes() {
 }
 
 // A new tab, since Chromium lets one that has been touched keep playing sound from page to page.
-async function openTab() {
-  session = undefined;
-  const { targetId } = await send("Target.createTarget", { url: "about:blank" });
-  session = (await send("Target.attachToTarget", { targetId, flatten: true })).sessionId;
-  await send("Page.enable");
-  await send("Page.addScriptToEvaluateOnNewDocument", { source: `(${recordNotes})(); ${pixelsOf}` });
+function openTab() {
+  return openBlankTab(`(${recordNotes})()`);
 }
 
 // Opens night 1 at its start, whatever line an earlier check left there.
@@ -237,14 +145,6 @@ async function checkFirstTouch() {
   await swipe([[100, 220], [135, 280], [170, 337], [221, 251], [273, 165], [282, 150], [291, 165], [350, 263], [400, 347]]);
   await until(() => notes.some(note => note.wait !== null), "the second drag is silent");
   assert.deepEqual(await inPage(() => notes.filter(note => note.wait !== 0)), [], "notes were late");
-}
-
-// Clicks these points of the chart, each given as [Pip's steps, Bruno's steps].
-async function clickPoints(points) {
-  for (const [across, up] of points) {
-    await mouse("mousePressed", "left", 1, [".chart", across, 480 - up]);
-    await mouse("mouseReleased", "left", 0, [".chart", across, 480 - up]);
-  }
 }
 
 // Plays night 1 to the balloon with one tug, which calls for every kind of note.
@@ -348,74 +248,6 @@ async function checkWithoutStorage() {
   await waitFor(`.ending [aria-label="3 of 3 stars"]`);
 }
 
-function setColors(forced, scheme) {
-  const features = [{ name: "forced-colors", value: forced }, { name: "prefers-color-scheme", value: scheme }];
-  return send("Emulation.setEmulatedMedia", { features });
-}
-
-// The pixels that plainly change when `change` is called with each match of the selector: how many
-// there are, and their middle, as a share of the width of the element named by `frame`.
-async function changeIn(frame, selector, change) {
-  const clip = await inPage(it => {
-    const { x, y, width, height } = document.querySelector(it).getBoundingClientRect();
-    return { x, y, width, height, scale: 1 };
-  }, frame);
-  const before = (await send("Page.captureScreenshot", { clip })).data;
-  await inPage(`it => document.querySelectorAll(it).forEach(${change})`, selector);
-  const after = (await send("Page.captureScreenshot", { clip })).data;
-  return inPage(async pictures => {
-    const [first, second] = await Promise.all(pictures.map(pixelsOf));
-    const columns = [];
-    for (let i = 0; i < first.width * first.height; i++) {
-      const isChanged = [0, 1, 2].some(part => Math.abs(first.data[4 * i + part] - second.data[4 * i + part]) > 60);
-      if (isChanged) columns.push(i % first.width);
-    }
-
-    return { count: columns.length, middle: (columns.reduce((a, b) => a + b, 0) / columns.length) / first.width };
-  }, [before, after]);
-}
-
-const hide = element => element.style.visibility = "hidden";
-
-async function openAfresh(query, points, selector) {
-  await open(query, ".chart .pen");
-  await click(".tools :nth-child(3)");
-  await clickPoints(points);
-  await waitFor(selector);
-}
-
-async function checkForcedColors(scheme) {
-  await setColors("active", scheme);
-  await openAfresh("?night=9", [[100, 60]], `.marker.west[transform^="translate(100.0,"]`);
-  const slack = await changeIn(".tube", ".bubble", hide);
-  assert(slack.count > 100 && slack.middle > 0.5, `the bubble isn't right of the middle, in ${scheme}`);
-  await openAfresh("?night=9", [[100, 60], [200, 60]], ".taut");
-  const taut = await changeIn(".tube", ".bubble", hide);
-  assert(taut.count > 100 && taut.middle < 0.1, `a taut rope's bubble isn't at the left end, in ${scheme}`);
-  await openAfresh("?night=13", [[200, 0]], ".spent");
-  const spent = await changeIn(".crosses", ".spent", element => element.classList.remove("spent"));
-  assert(spent.count > 20 && spent.middle < 0.5, `the first cross looks like the others, in ${scheme}`);
-}
-
-// In any colors, taking away something that a player goes by, or its state, changes the picture.
-async function checkAllShows(forced, scheme) {
-  await setColors(forced, scheme);
-  await openAfresh("?night=13", [[100, 100], [300, 100]], ".taut");
-  await click(".tools :nth-child(4)");
-  await waitFor(".hint");
-  const plain = element => element.classList.remove("taut", "spent");
-  const unseen = [];
-  for (const [frame, selector, change] of [
-    [".tube", ".taut", plain], [".tube", ".bubble", hide], [".crosses", ".spent", plain],
-    [".crosses", ".crosses span", hide], [".padlocks", ".padlocks span", hide],
-    ...[".pen", ".tug", ".hint", ".line", ".lock", ".goal", ".safe"].map(it => [".chart", `.chart ${it}`, hide]),
-  ]) {
-    if ((await changeIn(frame, selector, change)).count <= 20) unseen.push(selector);
-  }
-
-  assert.deepEqual(unseen, [], `${unseen.join(", ")} can't be seen, with forced colors ${forced}, in ${scheme}`);
-}
-
 try {
   await openTab();
   await checkMenu("?night=1", [".chart", 20, 440]);
@@ -426,13 +258,6 @@ try {
   const [lantern, moon] = [await reachOf("lantern"), await reachOf("moon")];
   assert(Math.abs(lantern - 50) < 1, `the lantern reaches ${lantern} steps`);
   assert(moon > 500, `the moon reaches only ${moon} steps`);
-  await checkAllShows("none", "light");
-  for (const scheme of ["light", "dark"]) {
-    await checkAllShows("active", scheme);
-    await checkForcedColors(scheme);
-  }
-
-  await openTab();
   await checkMute();
   await checkFanfare();
   await checkSilentReturn();
@@ -440,10 +265,5 @@ try {
   await checkFirstTouch();
   await checkWithoutStorage();
 } finally {
-  chromium.kill();
-  await exited;
-  server.close();
-
-  // Chromium's helpers can outlive it for a moment, and add files that only a fresh try would see.
-  await rm(profile, { recursive: true, force: true, maxRetries: 5 });
+  await quit();
 }
