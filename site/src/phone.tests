@@ -118,3 +118,19 @@ test "a phone shows the whole of night 16, and the chart stays put as its locks 
   expect tab.is_visible("Another roof") and tab.bounding_box(css(".chart")) == chart
   expect_whole_climb(tab, width, height, has_locks: true)
 }
+
+test "the workshop fits a narrow phone, with − and + whole and large enough for a finger" {
+  (width, height) = each((320, 568), (344, 882))
+  tab = open_phone("/?build=6_14x44.28x12_17x42.31x14&locks=166x414", width, height)
+  expect not tab.overflows_horizontally(css("html"))
+  buttons = tab.bounding_boxes(css(".stepper button"))
+  expect buttons.size == 4
+  for button in buttons {
+    expect button.x >= 0.0 and button.x + button.width <= F64(width)
+    expect button.width >= 44.0 and button.height >= 44.0
+    expect buttons.count(other => other.overlaps(button)) == 1
+  }
+
+  tab.tap("Add a bump for Bruno")
+  expect tab.count(css(".handle.east")) == 4
+}
