@@ -134,3 +134,24 @@ test "the workshop fits a narrow phone, with − and + whole and large enough fo
   tab.tap("Add a bump for Bruno")
   expect tab.count(css(".handle.east")) == 4
 }
+
+test "from 320 px up, no screen scrolls sideways, and no control is squeezed or covers another" {
+  set_time_limit(120s)
+  address = each("/?build=5_20x30_20x30&locks=9x9", "/?night=16", "/?roof=5__", "/?roof=torn")
+  tab = open_phone(address, 320, 568)
+  var faults = List<Text>()
+  for height in [320, 900] {
+    for width in [320, 330, 344, 360, 375, 400, 440, 500, 568, 600, 667, 761] {
+      tab.resize(width, height)
+      controls = tab.bounding_boxes(css(":is(button, .button, input, select):not(.link)"))
+      icons = tab.bounding_boxes(css("button.icon"))
+      if tab.overflows_horizontally(css("html, .masthead, .caption"))
+          or controls.any(control => controls.count(other => other.overlaps(control)) > 1)
+          or icons.any(icon => icon.width < icon.height - 0.5) {
+        faults.push("{width}x{height}")
+      }
+    }
+  }
+
+  expect faults == []
+}
