@@ -71,6 +71,12 @@
   :root { font-size: 87.5%; --font-size: 15px }
 }
 
+/* However short a narrow window is, the title gives way to the buttons, and only a climb has two columns. */
+@media (max-width: 500px) {
+  .masthead h1 { font-size: 1.15rem; line-height: 1.05; white-space: normal }
+  .spread { grid-template: "heading" "picture" "caption" "square" "figures" "tools" / minmax(0, 1fr) }
+}
+
 @media (max-width: 760px) and (orientation: portrait) {
   .book { padding-inline: 0.6rem }
   .book :is(button, .button):not(.link, .icon) { padding-inline: 0.55rem; font-size: 0.9rem }

@@ -2,9 +2,11 @@
 .verdict { flex: 1; height: 2.5em; align-content: center; margin: 0; line-height: 1.2; color: #a5e6a0 }
 .refused { color: #ff9aa4 }
 
-.bumps { display: flex; justify-content: space-between; align-items: start }
-.stepper { display: flex; align-items: center; gap: 0.4em; white-space: nowrap }
-.lock-tools { display: flex; gap: inherit }
+/* Short of room, a stepper's words take two lines, and then each stepper takes its own row. */
+.bumps { display: flex; flex-wrap: wrap; justify-content: space-between; align-content: start; gap: 0.3rem }
+.stepper { display: flex; flex: 1 0 min-content; max-width: max-content; align-items: center; gap: 0.4em }
+.stepper button { flex: none }
+.lock-tools { display: flex; flex-wrap: wrap; justify-content: center; gap: inherit }
 .west { color: var(--pip) }
 .east { color: var(--bruno) }
 
