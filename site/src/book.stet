@@ -26,7 +26,11 @@ pub view Book(is_building: Bool = false, children: view(), on.choose_night: Int,
     <main class="spread">children()</main>
     <toasts.ToastList/>
     if @open == :nights {
-      <Picker on.choose={on.choose_night(value)} on.close={@open = none} on.click={after_click(event)}/>
+      <Picker
+        on.choose={on.choose_night(value)}
+        on.close={@open = none}
+        on.click={after_click(event)}
+      />
     }
     if @open == :help {
       <Help on.close={@open = none} on.click={after_click(event)}/>

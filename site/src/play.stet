@@ -107,7 +107,12 @@ pub view Play(
     }
   }
 
-  <Book class="climb" on.choose_night={on.choose_night(value)} on.keydown={press(event)} on.keyup={@arrows.release(event.key)}>
+  <Book
+    class="climb"
+    on.choose_night={on.choose_night(value)}
+    on.keydown={press(event)}
+    on.keyup={@arrows.release(event.key)}
+  >
     heading()
     <div class="figures">
       <Gauge roof={@climbed.roof} point={@pose.point}/><Tugs count={@tugs}/>
@@ -144,7 +149,9 @@ view Tools(attempt: Attempt, on.run: Command) {
     <button disabled={not attempt.can_redo()} on.click={press(event, :redo)}>
       <Icon name={icons.redo_2}/>"Redo"
     </button>
-    <button on.click={press(event, :start_over)}><Icon name={icons.rotate_ccw}/>"Start over"</button>
+    <button on.click={press(event, :start_over)}>
+      <Icon name={icons.rotate_ccw}/>"Start over"
+    </button>
     <button disabled={attempt.is_over()} on.click={press(event, :ask_owl)}>
       <Icon name={icons.bird}/>"Ask the owl"
     </button>

@@ -75,7 +75,12 @@ pub view Story(night: Night) {
     }
     view onward() {
       if nights.after(night.number) is some(next) {
-        <a class="button primary" href={addresses.of_night(next)} autofocus on.click={double_press.begin(event)}>
+        <a
+          class="button primary"
+          href={addresses.of_night(next)}
+          autofocus
+          on.click={double_press.begin(event)}
+        >
           "Next night" <Icon name={icons.arrow_right}/>
         </a>
       } else {

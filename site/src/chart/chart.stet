@@ -85,7 +85,8 @@ pub fn position(event: PointerEvent) -> Vector {
 }
 
 // A press on the pen picks it up without moving it, and one on the square or the balloon draws a
-// line to there. Any other is a slip, and so is the rest of a double press that uncovered the chart.
+// line to there. Any other is a slip, and so is the rest of a double press that uncovered the
+// chart.
 fn take_hold(tip: Point, event: PointerEvent) -> Grip? {
   if double_press.is_second_half(event) { return none }
   offset = place(tip) - position(event)

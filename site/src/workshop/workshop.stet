@@ -48,11 +48,7 @@ pub view Workshop(plan: Plan, light: Light) {
     </Heading>
     <div class="figures">
       <p class="verdict" class.refused={@route is none} role="status">{describe(@verdict)}</p>
-      <button
-        class="primary"
-        disabled={@route is none}
-        on.click={climb(event)}
-      >
+      <button class="primary" disabled={@route is none} on.click={climb(event)}>
         "Climb it"
         <Icon name={icons.arrow_right}/>
       </button>
