@@ -1,5 +1,5 @@
 import test_tabs { css, open_tab, role, wait }
-import ./player { pen }
+import ./player { escape, pen }
 
 with test_tabs
 
@@ -42,7 +42,7 @@ test "sound is off at first, is remembered, and doesn't get in the way of a clim
   tab.click("Sound")
   tab.reload()
   expect tab.attribute("Sound", "aria-pressed") == "true"
-  player.escape(tab, [(300, 0), (480, 480)])
+  escape(tab, [(300, 0), (480, 480)])
   expect tab.texts(css(".ending h3")) == ["Over the wall! ★★★"]
 }
 

@@ -1,16 +1,15 @@
-import test_tabs { BrowserTab, css, open_blank_tab, open_tab, wait }
-import ./player { attribute, clicks, pen }
+import test_tabs { BrowserTab, css, open_tab, wait }
+import ./player {
+  Hand, clicks, drag, escape, gatehouse_route, hold_at, is_untouched, line, move_to, open_window,
+  pen, stroke,
+}
+import ./rules/samples { smithy_code }
 import ./shapes { Vector }
 
 with test_tabs
 
-fn open_window(address: Str, width: Int, height: Int) -> BrowserTab {
-  tab = open_blank_tab()
-  if width < 900 { tab.add_touch_screen() }
-  tab.resize(width, height)
-  tab.visit(address)
-  tab.set_frame_rate(10)
-  tab
+fn hand_for(width: Int) -> Hand {
+  if width < 900 { :finger } else { :mouse }
 }
 
 fn middle(tab: BrowserTab, target: Str) -> Vector {
@@ -19,45 +18,37 @@ fn middle(tab: BrowserTab, target: Str) -> Vector {
 }
 
 // Where a point of the chart is in the window.
-fn on_chart(tab: BrowserTab, across: F64, up: F64) -> Vector {
+fn in_window(tab: BrowserTab, across: F64, up: F64) -> Vector {
   box = tab.bounding_box(css(".chart"))
   Vector(box.x, box.y) + Vector(76.0 + across, 500.0 - up) * (box.width / 576.0)
 }
 
 // Presses whatever is at this place in the window.
-fn press(tab: BrowserTab, place: Vector, is_touch: Bool = false) {
+fn press(tab: BrowserTab, place: Vector, hand: Hand = :mouse) {
   top = css(if tab.count(css("dialog")) > 0 { "dialog" } else { "html" })
   box = tab.bounding_box(top)
-  if is_touch {
-    tab.finger_down(top, place.x - box.x, place.y - box.y)
-    tab.finger_up()
-  } else {
-    tab.point_at(top, place.x - box.x, place.y - box.y)
-    tab.pointer_down()
-    tab.pointer_up()
-  }
+  drag(tab, top, [place - Vector(box.x, box.y)], hand: hand)
 }
 
-fn press_twice(tab: BrowserTab, place: Vector, is_touch: Bool = false) {
-  press(tab, place, is_touch: is_touch)
+fn press_twice(tab: BrowserTab, place: Vector, hand: Hand = :mouse) {
+  press(tab, place, hand: hand)
   wait(100ms)
-  press(tab, place, is_touch: is_touch)
+  press(tab, place, hand: hand)
 }
 
-fn is_untouched(tab: BrowserTab) -> Bool {
-  tab.count(css("dialog, .tug, .hint")) == 0 and attribute(tab, ".line", "points") == "0.0,480.0"
-}
+// No dialog is left open, and nothing was drawn.
+fn is_bare(tab: BrowserTab) -> Bool { tab.count(css("dialog")) == 0 and is_untouched(tab) }
 
 test "a double click on a night brings its line back as it was left, and a later click draws" {
   set_time_limit(120s)
   tab = open_window("/?night=12", 1366, 657)
   clicks(tab, [(200, 0), (60, 65), (0, 300), (30, 33), (0, 0)])
-  drawn = attribute(tab, ".line", "points")
+  drawn = line(tab)
   tab.visit("/?night=1")
   tab.click("Nights")
   tile = middle(tab, css(".tile", showing: "The Crown"))
   press_twice(tab, tile)
-  expect attribute(tab, ".line", "points") == drawn and tab.count(css(".tug")) == 2
+  expect line(tab) == drawn and tab.count(css(".tug")) == 2
   expect pen(tab) == (0, 0) and tab.is_disabled("Undo")
   wait(1s)
   press(tab, tile)
@@ -65,19 +56,18 @@ test "a double click on a night brings its line back as it was left, and a later
 }
 
 test "a double tap on Close or on Climb it draws nothing" {
-  (address, button) =
-    each(("/?night=13", "Close"), ("/?build=6_14x44.28x12_17x42.31x14", "Climb it"))
-  tab = open_window(address, 844, 390)
+  (address, button) = each(("/?night=13", "Close"), ("/?build={smithy_code}", "Climb it"))
+  tab = open_window(address, 844, 390, hand: :finger)
   if button == "Close" { tab.tap("Nights") }
-  press_twice(tab, middle(tab, button), is_touch: true)
-  expect is_untouched(tab)
+  press_twice(tab, middle(tab, button), hand: :finger)
+  expect is_bare(tab)
 }
 
 test "a double click outside the list draws nothing, and quick clicks on the chart all draw" {
   tab = open_window("/?night=13", 1280, 800)
   tab.click("Nights")
-  press_twice(tab, on_chart(tab, 470.0, 20.0))
-  expect is_untouched(tab)
+  press_twice(tab, in_window(tab, 470.0, 20.0))
+  expect is_bare(tab)
   clicks(tab, [(100, 100)])
   wait(100ms)
   clicks(tab, [(120, 120)])
@@ -87,12 +77,12 @@ test "a double click outside the list draws nothing, and quick clicks on the cha
 test "in any window, a double press on any control of a dialog changes no night" {
   set_time_limit(120s)
   (width, height) = each((1280, 800), (390, 800), (844, 390))
-  tab = open_window("/?night=13", width, height)
+  tab = open_window("/?night=13", width, height, hand: hand_for(width))
   tiles = List.filled_by(16, i => ("Nights", css(`.tile[href="?night=` + "{i + 1}" + `"]`)))
   for (opener, control) in tiles + [("Nights", "Close"), ("How to play", "To the roof")] {
     tab.click(opener)
     tab.hover(control)
-    press_twice(tab, middle(tab, control), is_touch: width < 900)
+    press_twice(tab, middle(tab, control), hand: hand_for(width))
 
     // A step, a tug, a hint and Start over would each be kept.
     expect (control, tab.stored_keys(:local)) == (control, [])
@@ -109,19 +99,19 @@ test "whatever opens a climb, a second press on it draws nothing, and a later on
     ("/?night=1", "Next night", 1280, 800),
   )
 
-  tab = open_window(address, width, height)
-  if button == "Another roof" { player.escape(tab, [(480, 480)]) }
-  if button == "Next night" { player.escape(tab, player.gatehouse_route) }
+  tab = open_window(address, width, height, hand: hand_for(width))
+  if button == "Another roof" { escape(tab, [(480, 480)]) }
+  if button == "Next night" { escape(tab, gatehouse_route) }
   place = middle(tab, button)
   press(tab, place)
 
   // The ending's buttons are clear of the chart, so this moves the chart beneath them.
   if width == 1280 { tab.resize(600, 1000) }
   press(tab, place)
-  expect is_untouched(tab)
+  expect is_bare(tab)
   wait(1s)
   press(tab, place)
-  expect not is_untouched(tab)
+  expect not is_bare(tab)
 }
 
 test "a press counts if it's over half a second later or 40 px off, and else not even as a drag" {
@@ -133,15 +123,13 @@ test "a press counts if it's over half a second later or 40 px off, and else not
     (0ms, 30.0, 30.0, true),
   ] {
     tab.click("How to play")
-    press(tab, on_chart(tab, 400.0, 400.0))
+    press(tab, in_window(tab, 400.0, 400.0))
     wait(delay)
-    second = on_chart(tab, 400.0, 400.0) + Vector(right, down)
-    tab.point_at(css("html"), second.x, second.y)
-    tab.pointer_down()
+    hold_at(tab, css("html"), in_window(tab, 400.0, 400.0) + Vector(right, down))
     wait(1s)
-    player.point(tab, 100, 100)
+    move_to(tab, (100, 100))
     tab.pointer_up()
-    expect (delay, right, down, not is_untouched(tab)) == (delay, right, down, counts)
+    expect (delay, right, down, not is_bare(tab)) == (delay, right, down, counts)
     tab.click("Start over")
   }
 }
@@ -149,7 +137,7 @@ test "a press counts if it's over half a second later or 40 px off, and else not
 test "a dialog that a key closes holds back no press" {
   tab = open_window("/?night=13", 1280, 800)
   tab.click("Nights")
-  inside = on_chart(tab, 100.0, 355.0)
+  inside = in_window(tab, 100.0, 355.0)
   press(tab, inside)
   expect tab.count(css("dialog")) == 1
   tab.press("escape")
@@ -160,11 +148,11 @@ test "a dialog that a key closes holds back no press" {
 test "a double press that closes a dialog doesn't pick up a lock in the workshop" {
   tab = open_window("/?build=5__&locks=440x440", 1280, 800)
   tab.click("How to play")
-  press(tab, on_chart(tab, 440.0, 440.0))
-  player.stroke(tab, [(440, 440), (300, 300)])
+  press(tab, in_window(tab, 440.0, 440.0))
+  stroke(tab, [(440, 440), (300, 300)])
   wait(1s)
   expect tab.address().contains("locks=440x440")
-  player.stroke(tab, [(440, 440), (300, 300)])
+  stroke(tab, [(440, 440), (300, 300)])
   wait(1s)
   expect tab.address().contains("locks=300x300")
 }

@@ -1,18 +1,8 @@
-import test_tabs { BoundingBox, BrowserTab, css, open_blank_tab, wait }
-import ./player { pen, stroke, waypoints }
-import ./rules/nights
+import test_tabs { BoundingBox, BrowserTab, css, wait }
+import ./player { escape, open_locks, open_window, pen, stroke, waypoints }
+import ./rules/samples { bump, plan_of_night, smithy_code }
 
 with test_tabs
-
-fn open_phone(address: Str, width: Int, height: Int) -> BrowserTab {
-  tab = open_blank_tab()
-  tab.add_touch_screen()
-  tab.resize(width, height)
-  tab.visit(address)
-  tab.set_frame_rate(10)
-  tab.set_reduced_motion(true)
-  tab
-}
 
 fn holds(outer: BoundingBox, inner: BoundingBox) -> Bool {
   outer.x <= inner.x + 0.5
@@ -46,9 +36,9 @@ test "a phone shows the whole climb, and the chart stays put through three tugs 
   set_time_limit(120s)
   (width, height, least) = each((844, 390, 240), (667, 375, 240), (375, 667, 240), (390, 800, 300))
   is_linked = each(false, true)
-  plan = (nights.numbered(if is_linked { 4 } else { 8 }) else panic("there's no such night")).plan
+  plan = plan_of_night(if is_linked { 4 } else { 8 })
   address = if is_linked { "/?roof=5_14x52.28x6_14x39.25x19&light=dark" } else { "/?night=8" }
-  tab = open_phone(address, width, height)
+  tab = open_window(address, width, height, hand: :finger)
   chart = tab.bounding_box(css(".chart"))
   expect_whole_climb(tab, width, height)
   expect chart.width == chart.height and chart.width * 480.0 / 576.0 >= F64(least)
@@ -63,7 +53,7 @@ test "a phone shows the whole climb, and the chart stays put through three tugs 
   }
 
   expect_whole_climb(tab, width, height)
-  player.escape(tab, [pen(tab)] + route[3 * quarter..])
+  escape(tab, [pen(tab)] + route[3 * quarter..])
   expect tab.has_text(css(".ending"), "The guard woke.")
     and tab.bounding_box(css(".chart")) == chart
   expect_whole_climb(tab, width, height)
@@ -78,7 +68,7 @@ test "any phone shows the whole climb, either way up, whatever the caption says"
   set_time_limit(120s)
   (short, long) = each((320, 568), (360, 640), (375, 812), (412, 915), (440, 956))
   (width, height) = each((short, long), (long, short))
-  tab = open_phone("/?roof=5__", width, height)
+  tab = open_window("/?roof=5__", width, height, hand: :finger)
   chart = tab.bounding_box(css(".chart"))
 
   // The advice at the start is the longest caption, and then come a taut rope and the ending.
@@ -96,8 +86,8 @@ test "any phone shows the whole climb, either way up, whatever the caption says"
 test "a phone shows the whole of night 16, and the chart stays put as its locks open" {
   set_time_limit(120s)
   (width, height, least) = each((844, 390, 240), (667, 375, 240), (375, 667, 240), (390, 800, 300))
-  plan = (nights.numbered(16) else panic("there's no such night")).plan
-  tab = open_phone("/?night=16", width, height)
+  plan = plan_of_night(16)
+  tab = open_window("/?night=16", width, height, hand: :finger)
   chart = tab.bounding_box(css(".chart"))
   expect_whole_climb(tab, width, height, has_locks: true)
   expect chart.width == chart.height and chart.width * 480.0 / 576.0 >= F64(least)
@@ -109,19 +99,19 @@ test "a phone shows the whole of night 16, and the chart stays put as its locks 
     stroke(tab, [pen(tab)] + route[..=end] + [(lock.across, lock.up)])
     route.remove_range(0, end)
     wait(1s)
-    expect player.locks(tab).0 == "{i + 1} of 3 locks open"
+    expect open_locks(tab).0 == "{i + 1} of 3 locks open"
     expect tab.bounding_box(css(".chart")) == chart
     expect_whole_climb(tab, width, height, has_locks: true)
   }
 
-  player.escape(tab, [pen(tab)] + route)
+  escape(tab, [pen(tab)] + route)
   expect tab.is_visible("Another roof") and tab.bounding_box(css(".chart")) == chart
   expect_whole_climb(tab, width, height, has_locks: true)
 }
 
 test "the workshop fits a narrow phone, with − and + whole and large enough for a finger" {
   (width, height) = each((320, 568), (344, 882))
-  tab = open_phone("/?build=6_14x44.28x12_17x42.31x14&locks=166x414", width, height)
+  tab = open_window("/?build={smithy_code}&locks=166x414", width, height, hand: :finger)
   expect not tab.overflows_horizontally(css("html"))
   buttons = tab.bounding_boxes(css(".stepper button"))
   expect buttons.size == 4
@@ -138,7 +128,7 @@ test "the workshop fits a narrow phone, with − and + whole and large enough fo
 test "from 320 px up, no screen scrolls sideways, and no control is squeezed or covers another" {
   set_time_limit(120s)
   address = each("/?build=5_20x30_20x30&locks=9x9", "/?night=16", "/?roof=5__", "/?roof=torn")
-  tab = open_phone(address, 320, 568)
+  tab = open_window(address, 320, 568, hand: :finger)
   var faults = List<Text>()
   for height in [320, 900] {
     for width in [320, 330, 344, 360, 375, 400, 440, 500, 568, 600, 667, 761] {

@@ -1,6 +1,8 @@
 import test_tabs { css, open_blank_tab, open_tab }
 import ./chart/region
-import ./player { dovecote_route, escape, gatehouse_route, pen }
+import ./player {
+  attribute, choose_night, dovecote_route, escape, gatehouse_route, pen, stars_key, with_stars,
+}
 
 with test_tabs
 
@@ -9,7 +11,7 @@ test "the picker opens a night afresh, and Back returns" {
   tab.press("right")
   tab.click("Nights")
   expect tab.count(css(".tile")) == 16 and tab.is_visible("0 of 48 stars")
-  dovecote = player.attribute(tab, `.tile[href="?night=9"] polygon`, "points")
+  dovecote = attribute(tab, `.tile[href="?night=9"] polygon`, "points")
   expect dovecote.contains("-300.0,-220.0 0.0,-600.0 200.0,-140.0 330.0,-440.0")
   tab.click(css(".tile", showing: "The Armory"))
   expect tab.texts(css("h2")) == ["Night 10 The Armory"] and pen(tab) == (0, 0)
@@ -42,7 +44,7 @@ test "two tabs that are open at once keep each other's stars" {
 
 test "a damaged save, or a night that doesn't exist, opens the first night" {
   tab = open_blank_tab()
-  tab.store(:local, "two-over-the-wall.progress", `{"best_by_night": {"1": 99}}`)
+  tab.store(:local, stars_key, `{"best_by_night": {"1": 99}}`)
   tab.visit("/?night=17")
   expect tab.texts(css("h2")) == ["Night 1 The Gatehouse"]
 }
@@ -50,11 +52,10 @@ test "a damaged save, or a night that doesn't exist, opens the first night" {
 test "no night is locked, and each opens its own roof" {
   tab = open_tab("/")
   for night in nights.offered {
-    tab.click("Nights")
-    tab.click(css(".tile", showing: night.name))
+    choose_night(tab, night.name)
     expect tab.texts(css("h2")) == ["Night {night.number} {night.name}"]
-    expect player.attribute(tab, ".ridge", "points") == shapes.points(skyline.ridge(night.plan))
-    expect player.attribute(tab, ".grid", "d") == region.grid(night.plan)
+    expect attribute(tab, ".ridge", "points") == shapes.points(skyline.ridge(night.plan))
+    expect attribute(tab, ".grid", "d") == region.grid(night.plan)
     expect tab.texts(css(".gauge")) == ["Dead level · {night.plan.slack} ft of slack"]
   }
 }
@@ -70,9 +71,7 @@ test "a reload keeps the night, with a half-drawn line and its hint" {
 }
 
 test "a player who had finished twelve nights keeps their stars, and goes on to the new chapter" {
-  tab = open_blank_tab()
-  stars = List.filled_by(12, i => "[{i + 1},3]").join(",")
-  tab.store(:local, "two-over-the-wall.progress", "\{\"best_by_night\":[{stars}]}")
+  tab = with_stars(12, 3)
   tab.visit("/")
   expect tab.texts(css("h2")) == ["Night 13 The Smithy"]
   tab.click("Nights")

@@ -1,5 +1,5 @@
 import test_tabs { css, open_tab, wait }
-import ./player { pen, point, stroke }
+import ./player { Hand, attribute, hold, lift, move_to, pen, position, stroke }
 import ./shapes
 
 with test_tabs
@@ -20,7 +20,7 @@ test "three tugs wake the guard, and Undo doesn't put him back to sleep" {
   tab = open_tab("/")
   expect tab.texts(css(".tugs p")) == ["Guard wakes in 3 tugs"]
   stroke(tab, [(300, 0)])
-  expect player.position(tab, ".tug") == shapes.Vector(29.0, 480.0)
+  expect position(tab, ".tug") == shapes.Vector(29.0, 480.0)
   stroke(tab, [(29, 60), (300, 60)])
   expect tab.texts(css(".tugs p")) == ["Guard wakes in 1 tug"] and tab.count(css(".spent")) == 2
   expect tab.texts(css(".guard")) == ["Whassat…?"]
@@ -52,7 +52,7 @@ test "the owl's hint begins at the pen, and doesn't move it" {
   tab.press("up")
   expect tab.count(css(".hint")) == 0
   tab.click("Ask the owl")
-  expect player.attribute(tab, ".hint", "points").starts_with("0.0,479.0 ") and pen(tab) == (0, 1)
+  expect attribute(tab, ".hint", "points").starts_with("0.0,479.0 ") and pen(tab) == (0, 1)
 }
 
 test "Undo leaves the owl's hint, and Start over clears it" {
@@ -67,11 +67,10 @@ test "Undo leaves the owl's hint, and Start over clears it" {
 
 test "Undo in the middle of a drag costs no tug, and can be redone" {
   tab = open_tab("/?night=1")
-  point(tab, 0, 0)
-  tab.pointer_down()
-  point(tab, 40, 40)
+  hold(tab, (0, 0))
+  move_to(tab, (40, 40))
   tab.press("ctrl+z")
-  point(tab, 183, 298)
+  move_to(tab, (183, 298))
   tab.pointer_up()
   expect pen(tab) == (0, 0) and tab.count(css(".tug")) == 0
   tab.click("Redo")
@@ -80,9 +79,8 @@ test "Undo in the middle of a drag costs no tug, and can be redone" {
 
 test "whatever puts the pen somewhere else lets go of it, until the next press" {
   set_time_limit(120s)
-  is_touch = each(false, true)
+  hand = each(Hand.mouse, Hand.finger)
   tab = open_tab("/?night=1")
-  chart = css(".chart")
   for (target, key, left_at) in [
     ("Ask the owl", "ctrl+z", (0, 0)),
     ("Ask the owl", "ctrl+shift+z", (40, 60)),
@@ -94,12 +92,11 @@ test "whatever puts the pen somewhere else lets go of it, until the next press" 
     tab.click("Start over")
     for place in [(20, 20), (40, 60)] { stroke(tab, [place]) }
     tab.click("Undo")
-    point(tab, 20, 20)
-    if is_touch { tab.finger_down(chart, 20.0, 460.0) } else { tab.pointer_down() }
+    hold(tab, (20, 20), hand: hand)
 
     tab.press_in(target, key)
-    if is_touch { tab.finger_move(chart, 300.0, 470.0) } else { point(tab, 300, 10) }
-    if is_touch { tab.finger_up() } else { tab.pointer_up() }
+    move_to(tab, (300, 10), hand: hand)
+    lift(tab, hand: hand)
     expect pen(tab) == left_at and tab.count(css(".tug")) == 0
     stroke(tab, [(20, 40)])
     expect pen(tab) == (20, 40)
@@ -108,10 +105,9 @@ test "whatever puts the pen somewhere else lets go of it, until the next press" 
 
 test "asking the owl in the middle of a drag doesn't let go of the knot" {
   tab = open_tab("/?night=1")
-  point(tab, 0, 0)
-  tab.pointer_down()
+  hold(tab, (0, 0))
   tab.press_in("Ask the owl", "enter")
-  point(tab, 20, 40)
+  move_to(tab, (20, 40))
   expect pen(tab) == (20, 40) and tab.count(css(".hint")) == 1
 }
 

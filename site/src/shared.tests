@@ -1,5 +1,5 @@
 import test_tabs { css, open_tab, wait }
-import ./player { attribute }
+import ./player { attribute, escape, pen }
 
 with test_tabs
 
@@ -37,7 +37,7 @@ test "after a linked roof comes another, in the same light" {
   tab.click("Another roof")
   wait(1s)
   expect tab.address().ends_with("&light=dark") and not tab.address().contains("5__")
-  expect player.pen(tab) == (0, 0) and tab.count(css(".ending")) == 0
+  expect pen(tab) == (0, 0) and tab.count(css(".ending")) == 0
 }
 
 test "a linked roof can be passed on, or taken to the workshop" {
@@ -64,7 +64,7 @@ test "going back from one linked roof to another changes the rope's rule with th
   expect attribute(tab, ".ridge", "points") == "-500.0,0.0 0.0,-600.0 500.0,0.0"
   tab.key_down("right")
   wait(500ms)
-  expect player.pen(tab) == (16, 0)
+  expect pen(tab) == (16, 0)
 }
 
 test "a link is refused for its lowest lock that's out of reach, and so is a draft" {
@@ -104,7 +104,7 @@ test "copying, rebuilding and Climb it keep the locks, and empty ones leave the 
 
 test "the roof after one with locks has none" {
   tab = open_tab("/?roof=5__&locks=200x216")
-  player.escape(tab, [(480, 480)])
+  escape(tab, [(480, 480)])
   tab.click("Another roof")
   expect not tab.address().contains("locks") and not tab.address().contains("5__")
 }

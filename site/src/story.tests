@@ -1,20 +1,21 @@
 import test_tabs { css, open_tab, wait }
-import ./player { clicks, locks, pen }
+import ./player { clicks, escape, open_locks, pen, stars_key, waypoints }
+import ./rules/samples { plan_of_night }
 
 with test_tabs
 
 test "night 13's balloon is chained at a first visit, in the climb and in its replay" {
   set_time_limit(120s)
   tab = open_tab("/?night=13")
-  player.escape(tab, [(480, 480)])
-  expect pen(tab) == (480, 480) and locks(tab) == ("0 of 1 locks open", "")
+  escape(tab, [(480, 480)])
+  expect pen(tab) == (480, 480) and open_locks(tab) == ("0 of 1 locks open", "")
   expect tab.texts(css(".caption")) == ["The balloon is still chained."]
-  expect tab.count(css(".ending")) == 0 and tab.stored(:local, "two-over-the-wall.progress") is none
+  expect tab.count(css(".ending")) == 0 and tab.stored(:local, stars_key) is none
 
   clicks(tab, [(291, 291), (166, 414), (291, 291), (480, 480)])
   wait(1s)
   expect tab.texts(css(".ending h3")) == ["Over the wall! ★★★"] and tab.count(css(".chain")) == 0
-  expect tab.stored(:local, "two-over-the-wall.progress") == `{"best_by_night":[[13,3]]}`
+  expect tab.stored(:local, stars_key) == `{"best_by_night":[[13,3]]}`
 
   // They reach the summit after 480 steps, at 190 a second, and the lock about 300 steps later.
   tab.click("Watch again")
@@ -38,23 +39,20 @@ test "night 13's lock opens at 8 steps, and Undo, Redo and Start over shut and o
   open: (Text, Text) = ("1 of 1 locks open", "1")
   tab = open_tab("/?night=13")
   clicks(tab, [(291, 291), (175, 405)])
-  expect pen(tab) == (175, 405) and locks(tab) == shut
+  expect pen(tab) == (175, 405) and open_locks(tab) == shut
   tab.click("Undo")
   clicks(tab, [(174, 406)])
-  expect locks(tab) == open
+  expect open_locks(tab) == open
   for (button, after) in [("Undo", shut), ("Redo", open), ("Start over", shut)] {
     tab.click(button)
-    expect locks(tab) == after
+    expect open_locks(tab) == after
   }
 }
 
 test "night 12 now leads to night 13" {
   set_time_limit(120s)
   tab = open_tab("/?night=12")
-  player.escape(
-    tab,
-    player.waypoints((nights.numbered(12) else panic("there's no such night")).plan),
-  )
+  escape(tab, waypoints(plan_of_night(12)))
   tab.click("Next night")
   expect tab.texts(css("h2")) == ["Night 13 The Smithy"]
 }

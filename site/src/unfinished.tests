@@ -1,16 +1,13 @@
 import random
-import test_tabs { BrowserTab, css, open_blank_tab, open_tab, wait }
-import ./player { attribute, clicks, locks, pen }
+import test_tabs { css, open_blank_tab, open_tab, wait }
+import ./player {
+  attribute, choose_night, clicks, escape, gatehouse_route, line, open_locks, pen, stars_key,
+  stroke, with_stars,
+}
 import ./rules/nights
+import ./rules/samples { smithy_code }
 
 with test_tabs
-
-fn line(tab: BrowserTab) -> Text { attribute(tab, ".line", "points") }
-
-fn choose(tab: BrowserTab, name: Str) {
-  tab.click("Nights")
-  tab.click(css(".tile", showing: name))
-}
 
 test "a reload puts the line back at once, and an escape then earns its stars and forgets it" {
   set_time_limit(120s)
@@ -18,12 +15,14 @@ test "a reload puts the line back at once, and an escape then earns its stars an
   clicks(tab, [(291, 291), (174, 406)])
   drawn = line(tab)
   tab.reload()
-  expect line(tab) == drawn and pen(tab) == (174, 406) and locks(tab) == ("1 of 1 locks open", "1")
+  expect line(tab) == drawn
+    and pen(tab) == (174, 406)
+    and open_locks(tab) == ("1 of 1 locks open", "1")
   expect tab.count(css(".lever.open")) == 2 and tab.count(css(".chain")) == 0
   expect tab.is_disabled("Undo") and tab.is_disabled("Redo")
 
   clicks(tab, [(291, 291)])
-  player.escape(tab, [(480, 480)])
+  escape(tab, [(480, 480)])
   expect tab.texts(css(".ending h3")) == ["Over the wall! ★★★"]
   expect tab.stored(:local, key(13)) is none
   tab.click("Watch again")
@@ -43,7 +42,7 @@ test "the line is kept as Undo or Redo left it, and Undo then goes back no furth
   clicks(tab, [(291, 291), (174, 406)])
   tab.click("Undo")
   tab.reload()
-  expect pen(tab) == (291, 291) and locks(tab) == ("0 of 1 locks open", "")
+  expect pen(tab) == (291, 291) and open_locks(tab) == ("0 of 1 locks open", "")
   expect tab.is_disabled("Redo")
   clicks(tab, [(400, 400)])
   tab.click("Undo")
@@ -57,7 +56,7 @@ test "each night has its own line, which Back finds and Start over forgets" {
   set_time_limit(120s)
   tab = open_tab("/?night=13")
   clicks(tab, [(100, 100)])
-  choose(tab, "The Dovecote")
+  choose_night(tab, "The Dovecote")
   expect pen(tab) == (0, 0)
   clicks(tab, [(100, 60)])
   tab.back()
@@ -66,7 +65,7 @@ test "each night has its own line, which Back finds and Start over forgets" {
   expect pen(tab) == (0, 0)
   tab.reload()
   expect pen(tab) == (0, 0) and tab.count(css(".safe")) == 1
-  choose(tab, "The Dovecote")
+  choose_night(tab, "The Dovecote")
   expect pen(tab) == (100, 60) and tab.count(css(".safe")) == 0
 }
 
@@ -81,7 +80,7 @@ test "a line to a chained balloon comes back with the climbers there, and earns 
   }
 
   wait(1s)
-  expect tab.count(css(".ending")) == 0 and tab.stored(:local, "two-over-the-wall.progress") is none
+  expect tab.count(css(".ending")) == 0 and tab.stored(:local, stars_key) is none
 }
 
 test "a new tab has the line that a closed one left, and its lantern lights the same" {
@@ -106,7 +105,7 @@ test "a link to a night's own roof neither shows its line nor keeps one" {
   set_time_limit(120s)
   tab = open_tab("/?night=13")
   clicks(tab, [(100, 100)])
-  tab.visit("/?roof=6_14x44.28x12_17x42.31x14&locks=166x414")
+  tab.visit("/?roof={smithy_code}&locks=166x414")
   expect pen(tab) == (0, 0)
   clicks(tab, [(291, 291)])
   tab.reload()
@@ -126,9 +125,7 @@ test "a line of 10,000 steps comes back whole" {
 
 test "stars from before lines were kept still count, and every night opens at the start" {
   set_time_limit(120s)
-  tab = open_blank_tab()
-  stars = List.filled_by(12, i => "[{i + 1},3]").join(",")
-  tab.store(:local, "two-over-the-wall.progress", "\{\"best_by_night\":[{stars}]}")
+  tab = with_stars(12, 3)
   for night in nights.offered {
     tab.visit("/?night={night.number}")
     expect pen(tab) == (0, 0)
@@ -137,7 +134,7 @@ test "stars from before lines were kept still count, and every night opens at th
   tab.press("up")
   tab.visit("/")
   expect tab.texts(css("h2")) == ["Night 13 The Smithy"]
-  expect tab.stored_keys(:local) == [key(16), "two-over-the-wall.progress"]
+  expect tab.stored_keys(:local) == [key(16), stars_key]
   tab.click("Nights")
   expect tab.is_visible("36 of 48 stars")
 }
@@ -149,7 +146,7 @@ test "a browser that keeps nothing plays as before, and isn't complained of at e
   tab.visit("/?night=13")
   clicks(tab, [(291, 291), (174, 406), (291, 291)])
   expect not tab.screen().contains("saved") and tab.stored_keys(:local).is_empty()
-  player.escape(tab, [(480, 480)])
+  escape(tab, [(480, 480)])
   expect tab.texts(css(".ending h3")) == ["Over the wall! ★★★"]
 
   // This is the notice that the stars were lost.
@@ -175,7 +172,7 @@ test "a tab that changes nothing leaves the other's line, unless it starts over"
   for key in ["left", "ctrl+z", "ctrl+shift+z"] { idle.press(key) }
   idle.hide()
   idle.show()
-  choose(idle, "The Dovecote")
+  choose_night(idle, "The Dovecote")
   idle.close()
   expect pen(open_tab("/?night=13")) == (0, 1)
 
@@ -189,7 +186,7 @@ test "a tab that changes nothing leaves the other's line, unless it starts over"
 test "watching an escape again doesn't forget a line that another tab has begun since" {
   set_time_limit(120s)
   finished = open_tab("/?night=1")
-  player.escape(finished, player.gatehouse_route)
+  escape(finished, gatehouse_route)
   other = open_tab("/?night=1")
   other.press("up")
   finished.click("Watch again")
@@ -212,7 +209,7 @@ test "leaving in the middle of a stroke loses nothing that came before it" {
 test "a reload doesn't put the guard back to sleep or take back the owl, but Start over does" {
   set_time_limit(120s)
   tab = open_tab("/?night=1")
-  player.stroke(tab, [(300, 0), (29, 60), (300, 60), (50, 120), (300, 120)])
+  stroke(tab, [(300, 0), (29, 60), (300, 60), (50, 120), (300, 120)])
   tab.click("Undo")
   tab.click("Ask the owl")
   tab.reload()
@@ -223,7 +220,7 @@ test "a reload doesn't put the guard back to sleep or take back the owl, but Sta
   fresh.click("Start over")
   fresh.reload()
   expect fresh.count(css(".tug, .hint")) == 0
-  player.escape(tab, player.gatehouse_route)
+  escape(tab, gatehouse_route)
   expect tab.texts(css(".ending h3")) == ["Over the wall! ★☆☆"]
 }
 
@@ -236,8 +233,7 @@ test "a tug that moves nothing is kept too" {
 }
 
 test "what can't be read, or is another night's, opens at the start and harms nothing else" {
-  tab = open_blank_tab()
-  tab.store(:local, "two-over-the-wall.progress", `{"best_by_night":[[1,3]]}`)
+  tab = with_stars(1, 3)
   tab.visit("/?night=9")
   tab.press("up")
   dovecote = tab.stored(:local, key(9)) else panic("nothing was kept")
@@ -270,19 +266,19 @@ test "choosing the night that's showing opens it again after another tab's chang
   clicks(second, [(291, 291), (174, 406)])
   second.close()
   expect pen(first) == (0, 0)
-  choose(first, "The Smithy")
-  expect pen(first) == (174, 406) and locks(first) == ("1 of 1 locks open", "1")
+  choose_night(first, "The Smithy")
+  expect pen(first) == (174, 406) and open_locks(first) == ("1 of 1 locks open", "1")
   expect first.is_disabled("Undo")
 
   clicks(first, [(291, 291)])
-  choose(first, "The Smithy")
+  choose_night(first, "The Smithy")
   expect pen(first) == (291, 291)
   first.click("Undo")
   expect pen(first) == (174, 406)
 
-  player.escape(first, [(291, 291), (480, 480)])
+  escape(first, [(291, 291), (480, 480)])
   expect first.count(css(".ending")) == 1
-  choose(first, "The Smithy")
+  choose_night(first, "The Smithy")
   expect first.count(css(".ending")) == 0 and pen(first) == (0, 0)
   first.click("Nights")
   expect first.texts(css(".tile"))[12] == "13. The Smithy ★★★"
@@ -293,7 +289,7 @@ test "in a browser that keeps nothing, choosing the night that's showing leaves 
   tab.set_storage_full(true)
   tab.visit("/?night=13")
   clicks(tab, [(100, 100)])
-  choose(tab, "The Smithy")
+  choose_night(tab, "The Smithy")
   expect pen(tab) == (100, 100) and tab.is_enabled("Undo")
 }
 
@@ -326,7 +322,7 @@ fn expect_tabs_follow_model(moves: [(Visitor, Move)]) {
         model = ModelTab {}
       }
       :choose => {
-        choose(tab, "The Smithy")
+        choose_night(tab, "The Smithy")
         if model.is_behind { model = ModelTab { up: kept_up } }
       }
       :reload => {
@@ -376,6 +372,6 @@ test "a tab that slept through another's change still opens the night again" {
   earlier = tab.stored(:local, key(13))
   tab.press("right")
   tab.store(:local, key(13), earlier, is_heard: false)
-  choose(tab, "The Smithy")
+  choose_night(tab, "The Smithy")
   expect pen(tab) == (0, 1) and tab.is_disabled("Undo")
 }

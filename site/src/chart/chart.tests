@@ -1,16 +1,17 @@
 // On the first night, Pip's slopes end at steps 170, 282 and 480, at heights of 40, 14 and 60 ft.
 // Bruno's end at steps 165 and 480, at 16 and 60 ft. The rope has 7 ft of slack.
 import test_tabs { BrowserTab, css, open_tab, wait }
-import ../player { attribute, pen, point, stroke }
+import ../player { Hand, attribute, clicks, escape, is_untouched, line, move_to, pen, stroke }
 import ../reading { covers, number, polygons }
+import ../rules/samples { smithy_code }
 
 with test_tabs
 
 test "a drag draws the line, and moving without a press doesn't" {
   tab = open_tab("/")
   stroke(tab, [(0, 0), (20, 20), (20, 90)])
-  point(tab, 40, 100)
-  expect attribute(tab, ".line", "points") == "0.0,480.0 20.0,460.0 20.0,390.0"
+  move_to(tab, (40, 100))
+  expect line(tab) == "0.0,480.0 20.0,460.0 20.0,390.0"
   expect pen(tab) == (20, 90)
 }
 
@@ -24,7 +25,7 @@ test "a click draws a straight line, as far as the rope allows" {
 
 test "a right click draws nothing" {
   tab = open_tab("/")
-  point(tab, 300, 0)
+  move_to(tab, (300, 0))
   tab.right_click(css(".chart"))
   expect pen(tab) == (0, 0) and tab.count(css(".tug")) == 0
 }
@@ -114,7 +115,7 @@ test "each night has its own light, and neither a tug nor the owl lifts it" {
 
 test "an escape by lantern reveals the whole safe region, and Start over hides it again" {
   tab = open_tab("/?roof=5__&light=lantern")
-  player.escape(tab, [(480, 480)])
+  escape(tab, [(480, 480)])
   expect tab.count(css(".safe")) == 1 and tab.count(css("[mask] .safe")) == 0
   tab.click("Start over")
   expect tab.count(css(".safe")) == 1 and tab.count(css("[mask] .safe")) == 1
@@ -137,42 +138,36 @@ test "a drag from the margin draws nothing, and one from the knot may leave the 
 }
 
 // Presses there, drags into the square and lets go. Returns whether that left any trace.
-fn has_effect(tab: BrowserTab, place: (Int, Int), is_touch: Bool) -> Bool {
-  if is_touch {
-    tab.finger_down(css(".chart"), F64(place.0), F64(480 - place.1))
-    tab.finger_move(css(".chart"), 60.0, 420.0)
-    tab.finger_up()
-  } else {
-    stroke(tab, [place, (60, 60)])
-  }
-
-  is_changed = attribute(tab, ".line", "points") != "0.0,480.0" or tab.count(css(".tug")) > 0
+fn has_effect(tab: BrowserTab, place: (Int, Int), hand: Hand) -> Bool {
+  stroke(tab, [place, (60, 60)], hand: hand)
+  is_changed = not is_untouched(tab)
   if is_changed { tab.click("Start over") }
   is_changed
 }
 
 test "on every side, a press counts within 8 steps of the square, and not further out" {
   set_time_limit(120s)
-  is_touch = each(false, true)
+  hand = each(Hand.mouse, Hand.finger)
   tab = open_tab("/?roof=9__")
   for out in [8, 9, 19] {
     (low, high) = (-out, 480 + out)
     for place in [(240, low), (240, high), (low, 240), (high, 240), (low, high), (high, low)] {
-      expect (place, has_effect(tab, place, is_touch)) == (place, out <= 8)
+      expect (place, has_effect(tab, place, hand)) == (place, out <= 8)
     }
   }
 }
 
 test "further out, a press counts only on the knot or on the balloon's badge" {
   set_time_limit(120s)
-  is_touch = each(false, true)
+  hand = each(Hand.mouse, Hand.finger)
+  is_touch = hand == :finger
   tab = open_tab("/?roof=9__")
   for (place, counts) in [
     ((0, -11), true), ((-11, 0), true), ((0, -14), is_touch), ((-24, -24), is_touch),
     ((-28, -28), false), ((-70, -70), false), ((480, 496), true), ((496, 480), true),
     ((491, 491), true), ((494, 494), false), ((464, 492), false),
   ] {
-    expect (place, has_effect(tab, place, is_touch)) == (place, counts)
+    expect (place, has_effect(tab, place, hand)) == (place, counts)
   }
 }
 
@@ -214,22 +209,13 @@ fn straight(from: (Int, Int), to: (Int, Int)) -> List<(Int, Int)> {
 
 test "a drag that cuts a corner takes the knot round it, in one stroke and with no tug" {
   set_time_limit(120s)
-  is_touch = each(false, true)
+  hand = each(Hand.mouse, Hand.finger)
   tab = open_tab("/?night=13")
   tab.set_frame_rate(10)
-  if is_touch { tab.resize(390, 800) }
-  chart = css(".chart")
+  if hand == :finger { tab.resize(390, 800) }
   stroke(tab, [(240, 250)])
-  if is_touch { tab.finger_down(chart, 240.0, 230.0) } else { tab.pointer_down() }
-  for (across, up) in straight((240, 250), (258, 290)) + straight((258, 290), (230, 320)) {
-    if is_touch {
-      tab.finger_move(chart, F64(across), F64(480 - up))
-    } else {
-      point(tab, across, up)
-    }
-  }
-
-  if is_touch { tab.finger_up() } else { tab.pointer_up() }
+  cut = straight((240, 250), (258, 290)) + straight((258, 290), (230, 320))
+  stroke(tab, [(240, 250)] + cut, hand: hand)
   expect tab.count(css(".tug")) == 0
   expect (pen(tab).0 - 230).abs() <= 4 and (pen(tab).1 - 320).abs() <= 4
   tab.click("Undo")
@@ -238,7 +224,7 @@ test "a drag that cuts a corner takes the knot round it, in one stroke and with 
 
 test "a quick drag by safe points isn't stranded by a corner between two of them" {
   tab = open_tab("/?night=1")
-  player.clicks(tab, [(170, 300), (267, 214)])
+  clicks(tab, [(170, 300), (267, 214)])
   stroke(tab, [(267, 214), (273, 208), (279, 202), (285, 203), (291, 209), (297, 215), (303, 221)])
   expect pen(tab) == (303, 221) and tab.count(css(".tug")) == 0
 }
@@ -246,12 +232,12 @@ test "a quick drag by safe points isn't stranded by a corner between two of them
 test "the knot goes round by 20 steps and not by 21, in every light" {
   set_time_limit(120s)
   light = each("moon", "lantern", "dark")
-  tab = open_tab("/?roof=6_14x44.28x12_17x42.31x14&light={light}")
-  player.clicks(tab, [(240, 250), (259, 290), (238, 311)])
+  tab = open_tab("/?roof={smithy_code}&light={light}")
+  clicks(tab, [(240, 250), (259, 290), (238, 311)])
   expect (pen(tab).0 - 238).abs() <= 4 and (pen(tab).1 - 311).abs() <= 4
   expect tab.count(css(".tug")) == 0
   tab.click("Start over")
-  player.clicks(tab, [(240, 250), (259, 290), (237, 312)])
+  clicks(tab, [(240, 250), (259, 290), (237, 312)])
   expect pen(tab) == (259, 290) and tab.count(css(".tug")) == 1
 }
 
@@ -263,6 +249,6 @@ test "a drag deep into a wall still tugs, and so does a click across it" {
   stroke(tab, [(240, 250)] + straight((240, 250), (215, 290)))
   expect pen(tab) == (238, 267) and tab.count(css(".tug")) == 1
   tab.click("Start over")
-  player.clicks(tab, [(240, 250), (240, 330)])
+  clicks(tab, [(240, 250), (240, 330)])
   expect pen(tab) == (240, 269) and tab.count(css(".tug")) == 1
 }

@@ -1,5 +1,5 @@
 import test_tabs { css, open_tab }
-import ../player { attribute, clicks, locks, pen, position }
+import ../player { attribute, clicks, escape, line, open_locks, pen, position }
 import ../shapes { Vector }
 
 with test_tabs
@@ -7,13 +7,14 @@ with test_tabs
 test "in every light, each padlock is on its point, and lights nothing whether shut or open" {
   light = each("moon", "lantern", "dark")
   tab = open_tab("/?roof=5__&locks=400x425.105x100.175x200&light={light}")
-  expect tab.texts(css(".padlock")) == ["1", "2", "3"] and locks(tab) == ("0 of 3 locks open", "")
+  expect tab.texts(css(".padlock")) == ["1", "2", "3"]
+    and open_locks(tab) == ("0 of 3 locks open", "")
   expect List.filled_by(3, i => position(tab, ".lock:nth-child({i + 1} of .lock)"))
     == [Vector(400.0, 55.0), Vector(105.0, 380.0), Vector(175.0, 280.0)]
 
   // Both follow the line, and don't wait for the climbers.
   clicks(tab, [(100, 100)])
-  expect locks(tab) == ("1 of 3 locks open", "2") and tab.count(css("[mask] .padlock")) == 0
+  expect open_locks(tab) == ("1 of 3 locks open", "2") and tab.count(css("[mask] .padlock")) == 0
   expect tab.count(css(".safe")) == Int(light != "dark")
   expect tab.count(css("[mask] .safe")) == Int(light == "lantern")
   expect tab.count(css("mask *"))
@@ -28,20 +29,20 @@ test "a roof without locks has no padlock, and no reading for them" {
 
 test "one click on the balloon opens a lock that's 8 steps from the line, and not one that's 9" {
   tab = open_tab("/?roof=5__&locks=200x216")
-  player.escape(tab, [(480, 480)])
-  expect locks(tab) == ("1 of 1 locks open", "1") and tab.count(css(".ending")) == 1
+  escape(tab, [(480, 480)])
+  expect open_locks(tab) == ("1 of 1 locks open", "1") and tab.count(css(".ending")) == 1
   tab.visit("/?roof=5__&locks=200x217&light=dark")
-  player.escape(tab, [(480, 480)])
-  expect locks(tab) == ("0 of 1 locks open", "") and pen(tab) == (480, 480)
+  escape(tab, [(480, 480)])
+  expect open_locks(tab) == ("0 of 1 locks open", "") and pen(tab) == (480, 480)
   expect tab.count(css(".safe, .ending")) == 0
 }
 
 test "a line that opens the last lock beside the balloon is finished from there" {
   tab = open_tab("/?roof=5__&locks=460x480")
-  player.escape(tab, [(480, 480)])
-  expect locks(tab) == ("0 of 1 locks open", "")
-  player.escape(tab, [(450, 480)])
-  expect attribute(tab, ".line", "points") == "0.0,480.0 480.0,0.0 468.0,0.0 480.0,0.0"
+  escape(tab, [(480, 480)])
+  expect open_locks(tab) == ("0 of 1 locks open", "")
+  escape(tab, [(450, 480)])
+  expect line(tab) == "0.0,480.0 480.0,0.0 468.0,0.0 480.0,0.0"
   expect tab.texts(css(".ending h3")) == ["Over the wall! ★★★"]
 }
 

@@ -2,7 +2,7 @@ import random
 import ./nights
 import ./plan { Corner, Plan }
 import ./roof { Roof }
-import ./samples { at, bump, checked, plain }
+import ./samples { at, bump, checked, plain, plan_of_night }
 
 test "the pen slides for a near pointer, and stops dead for a far one" {
   var near = Attempt(checked(plain)), far = Attempt(checked(plain))
@@ -277,8 +277,7 @@ test "all along a night's route, a pull goes round just when it should, by the f
 }
 
 test "the way round a corner opens a lock that it passes, and Undo shuts it" {
-  var attempt =
-    Attempt(checked(Plan([(14, 44), (28, 12)], [(17, 42), (31, 14)], 6, locks: [at(258, 302)])))
+  var attempt = Attempt(checked(Plan { ..plan_of_night(13), locks: [at(258, 302)] }))
   for target in [at(240, 250), at(259, 290)] { attempt.pull_toward(target) }
   attempt.begin_stroke()
   attempt.pull_toward(at(238, 311))

@@ -1,6 +1,6 @@
 import ./locks { Locks }
 import ./plan { Height, Slack }
-import ./samples { at, built, bump, checked, moat, plain, plan_of }
+import ./samples { at, built, bump, checked, moat, plain, plan_of, plan_of_night }
 
 test "two equal sides are climbed along the diagonal" {
   route = checked(plain).route
@@ -65,7 +65,7 @@ test "a refusal names the lowest lock that's out of reach, unless the balloon is
 }
 
 test "a safe point on an island is out of reach" {
-  roof = Plan([(9, 46), (20, 0), (31, 34), (39, 16)], [(12, 32), (23, 14), (34, 48), (41, 30)], 5)
+  roof = plan_of_night(16)
   expect built(roof).is_safe(at(320, 374))
   expect refusal_of(Plan { ..roof, locks: [at(115, 432), at(320, 374)] }) == some(:out_of_reach(2))
 }

@@ -1,5 +1,6 @@
-// Roofs that are simple enough to work out by hand.
+// Roofs for the tests, most of them simple enough to work out by hand.
 import ./locks { Locks }
+import ./nights
 import ./plan { Corner, Height, Plan, Slack, max_corners }
 import ./roof { Point, Progress, Roof }
 import ./route { CheckedRoof }
@@ -13,6 +14,13 @@ pub const bump = Plan([(9, 40), (16, 16)], [], 5)
 
 // The west climber has to go 8 ft below the start, and the east one has no way to follow.
 pub const moat = Plan([(10, -8)], [], 5)
+
+// Night 13's roof without its lock, as a link writes it.
+pub const smithy_code = "6_14x44.28x12_17x42.31x14"
+
+pub fn plan_of_night(number: Int) -> Plan {
+  (nights.numbered(number) else panic("there's no such night")).plan
+}
 
 pub fn built(plan: Plan) -> Roof { plan.build() else panic("the plan is malformed") }
 

@@ -1,5 +1,5 @@
 import test_tabs { BrowserTab, css, open_tab, wait }
-import ../player { clicks, position }
+import ../player { clicks, escape, position }
 import ../shapes { Vector }
 
 with test_tabs
@@ -29,7 +29,7 @@ test "the levers and the chain change as the climbers get there, after Undo and 
   expect castle(tab) == ("1 1 2 2", false)
   tab.click("Undo")
   expect castle(tab) == ("", true)
-  player.escape(tab, [(480, 480)])
+  escape(tab, [(480, 480)])
 
   // A replay takes 190 steps a second.
   tab.click("Watch again")
@@ -42,7 +42,7 @@ test "the levers and the chain change as the climbers get there, after Undo and 
 
 test "at a chained balloon the climbers stay on the roof, and nothing is finished or revealed" {
   tab = open_tab("/?roof=5__&locks=200x217&light=dark")
-  player.escape(tab, [(480, 480)])
+  escape(tab, [(480, 480)])
   expect tab.texts(css(".caption")) == ["The balloon is still chained."]
     and castle(tab) == ("", true)
   expect tab.count(css(".climber")) == 2 and tab.count(css(".ending, .away, .safe")) == 0

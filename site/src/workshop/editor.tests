@@ -1,13 +1,11 @@
 import test_tabs { css, open_tab }
+import ../player { castle_stroke, drag }
 
 with test_tabs
 
 test "a corner that's near the next one can still be dragged" {
   tab = open_tab("/?build=5_20x30.23x32_")
-  tab.point_at(css(".editor"), -300.0, -300.0)
-  tab.pointer_down()
-  tab.point_at(css(".editor"), -400.0, -500.0)
-  tab.pointer_up()
+  castle_stroke(tab, [(20, 30), (10, 50)])
   expect tab.address() == "/?build=5_10x50.23x32_&light=moon"
 }
 
@@ -31,9 +29,7 @@ test "a press takes hold of the nearest corner, on either side, if that's within
       // A press is rounded to a pixel, so one that's right on a border could go either way.
       if sorted[1] - sorted[0] < 4.0 or (sorted[0] - 50.0).abs() < 2.0 { continue }
       tab.focus("Slack")
-      tab.point_at(css(".editor"), x, y)
-      tab.pointer_down()
-      tab.pointer_up()
+      drag(tab, css(".editor"), [Vector(x, y)])
       for i, corner in corners {
         expect tab.is_focused(corner.2) == (distances[i] == sorted[0] and distances[i] < 50.0)
       }

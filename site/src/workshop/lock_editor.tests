@@ -1,12 +1,13 @@
 import test_tabs { BrowserTab, css, open_tab, wait }
-import ../player { attribute, point, position, stroke }
+import ../player { hold, line, move_to, position, stroke }
 import ../reading
 import ../shapes { Vector }
 
 with test_tabs
 
-// The address's locks.
-fn locks(tab: BrowserTab) -> Text { (tab.address().cut_text("&locks=").1 else "").cut('&').0 }
+fn locks_in_address(tab: BrowserTab) -> Text {
+  (tab.address().cut_text("&locks=").1 else "").cut('&').0
+}
 
 test "a lock is added, dragged and stepped out of reach, and Back undoes each edit in turn" {
   set_time_limit(120s)
@@ -14,7 +15,7 @@ test "a lock is added, dragged and stepped out of reach, and Back undoes each ed
   expect tab.is_disabled("Remove a lock") and tab.count(css(".lever, .chain")) == 0
   tab.click("Add a lock")
   stroke(tab, [(240, 240), (220, 250), (200, 256)])
-  expect locks(tab) == "200x256" and tab.is_visible("Checked: there’s a way over.")
+  expect locks_in_address(tab) == "200x256" and tab.is_visible("Checked: there’s a way over.")
   expect position(tab, ".lever.east") == Vector(233.3, -320.0) and tab.count(css(".chain")) == 1
   tab.press("up")
   expect tab.is_visible("Lock 1 is out of reach.") and tab.is_disabled("Climb it")
@@ -41,11 +42,11 @@ test "there are at most three locks, Remove takes the highest, and a surprise cl
   for _ in 0..2 { tab.click("Add a lock") }
   expect tab.texts(css(".lock")) == ["1", "2", "3"] and tab.is_disabled("Add a lock")
   tab.click("Remove a lock")
-  expect locks(tab) == "400x425.240x240" and tab.is_enabled("Add a lock")
+  expect locks_in_address(tab) == "400x425.240x240" and tab.is_enabled("Add a lock")
   tab.click("Surprise me")
   expect not tab.address().contains("locks")
   tab.back()
-  expect locks(tab) == "400x425.240x240"
+  expect locks_in_address(tab) == "400x425.240x240"
 }
 
 test "other edits leave a lock at its point, and its levers on the roof" {
@@ -67,20 +68,20 @@ test "each arrow moves the focused lock a step, as far as the square's edge, and
   ] {
     tab.press_in(css(".lock:last-child"), key)
     wait(1s)
-    expect locks(tab) == "9x9.{moved}"
+    expect locks_in_address(tab) == "9x9.{moved}"
   }
 
   tab.back()
-  expect locks(tab) == "9x9.479x470"
+  expect locks_in_address(tab) == "9x9.479x470"
 }
 
 test "a press takes the nearer lock, a drag stays in the square, and the rest of the chart is inert" {
   tab = open_tab("/?build=5__&locks=200x200.210x200")
   stroke(tab, [(300, 300), (310, 310)])
-  expect locks(tab) == "200x200.210x200"
+  expect locks_in_address(tab) == "200x200.210x200"
   stroke(tab, [(203, 200), (-30, 100)])
-  point(tab, 50, 50)
-  expect locks(tab) == "0x100.210x200"
+  move_to(tab, (50, 50))
+  expect locks_in_address(tab) == "0x100.210x200"
 }
 
 test "a lock follows its own finger, whatever another does" {
@@ -90,23 +91,22 @@ test "a lock follows its own finger, whatever another does" {
   tab.finger_down(chart, 400.0, 400.0, finger: 2)
   tab.finger_move(chart, 420.0, 420.0, finger: 2)
   tab.finger_up(finger: 2)
-  expect locks(tab) == "200x200"
+  expect locks_in_address(tab) == "200x200"
   tab.finger_move(chart, 100.0, 380.0)
-  expect locks(tab) == "100x100"
+  expect locks_in_address(tab) == "100x100"
 }
 
 test "removing the lock that's being dragged doesn't hand the drag to the next one" {
   tab = open_tab("/?build=5__&locks=100x100")
-  point(tab, 100, 100)
-  tab.pointer_down()
+  hold(tab, (100, 100))
   for button in ["Remove a lock", "Add a lock"] { tab.press_in(button, "enter") }
-  point(tab, 50, 50)
-  expect locks(tab) == "240x240"
+  move_to(tab, (50, 50))
+  expect locks_in_address(tab) == "240x240"
 }
 
 test "the route that's shown goes by every lock" {
   tab = open_tab("/?build=5__&locks=400x440.140x100")
-  bends = reading.vectors(attribute(tab, ".line", "points"))
+  bends = reading.vectors(line(tab))
   for lock in [Vector(400.0, 40.0), Vector(140.0, 380.0)] {
     expect bends.any(bend => (bend.x - lock.x).abs() <= 8.0 and (bend.y - lock.y).abs() <= 8.0)
   }

@@ -1,22 +1,19 @@
 import test_tabs { BrowserTab, css, open_tab, wait }
-import ../player { attribute }
+import ../player { attribute, castle_stroke, drag, line }
 import ../rules/plan { Slack }
+import ../shapes { Vector }
 
 with test_tabs
 
 test "dragging a corner out of reach takes the roof off offer, until there's more slack" {
   tab = open_tab("/?build=5__20x30")
-  expect tab.is_visible("Checked: there’s a way over.")
-    and attribute(tab, ".line", "points").ends_with(" 480.0,0.0")
+  expect tab.is_visible("Checked: there’s a way over.") and line(tab).ends_with(" 480.0,0.0")
   maze = attribute(tab, ".safe", "d")
-  tab.point_at(css(".editor"), 300.0, -300.0)
-  tab.pointer_down()
-  tab.point_at(css(".editor"), 400.0, 70.0)
-  tab.pointer_up()
+  drag(tab, css(".editor"), [Vector(300.0, -300.0), Vector(400.0, 70.0)])
   tab.point_at(css(".editor"), 200.0, -200.0)
   expect attribute(tab, ".ridge", "points") == "-500.0,0.0 0.0,-600.0 400.0,70.0 500.0,0.0"
   expect tab.is_disabled("Climb it") and tab.has_text(css(".verdict"), "no way over")
-  expect attribute(tab, ".line", "points") == "" and attribute(tab, ".safe", "d") != maze
+  expect line(tab) == "" and attribute(tab, ".safe", "d") != maze
   tab.type("Slack", "7")
   expect tab.is_enabled("Climb it")
 }
@@ -140,11 +137,8 @@ test "no edit loses a draft: Back undoes it, and Forward and a reload keep it" {
 
 test "Back undoes a whole drag, and only the last" {
   tab = open_tab("/?build=5_20x30_")
-  for (from, to) in [(-300.0, -400.0), (-400.0, -500.0)] {
-    tab.point_at(css(".editor"), -300.0, from)
-    tab.pointer_down()
-    for y in [from - 30.0, from - 60.0, to] { tab.point_at(css(".editor"), -300.0, y) }
-    tab.pointer_up()
+  for from in [30, 40] {
+    castle_stroke(tab, [(20, from), (20, from + 3), (20, from + 6), (20, from + 10)])
   }
 
   for height in [50, 40] {
@@ -176,9 +170,7 @@ test "+ and then − leaves the corners that were placed by hand, and a press ma
   expect tab.address() == "/?build=5_30x50.40x20_&light=moon"
   tab.back()
   expect marks(tab) == ("30x50 40x20", "")
-  tab.point_at(css(".editor"), -300.0, -130.0)
-  tab.pointer_down()
-  tab.pointer_up()
+  castle_stroke(tab, [(20, 13)])
   expect marks(tab) == ("20x13 30x50", "")
   tab.click("Remove a bump for Pip")
   expect tab.address() == "/?build=5_10x37.40x20_&light=moon"
