@@ -1,4 +1,4 @@
-import test_tabs { css, open_tab, wait }
+import test_tabs { css, open_tab, role, wait }
 import ./player { pen }
 
 with test_tabs
@@ -85,4 +85,24 @@ test "the arrows are let go each time that the window loses the focus" {
     wait(1s)
     expect pen(tab) == stopped
   }
+}
+
+test "the arrows don't move the climbers behind the help, and work again once it's closed" {
+  tab = open_tab("/")
+  tab.click("How to play")
+  tab.press("right")
+  expect tab.count(role(:dialog)) == 1 and pen(tab) == (0, 0)
+  tab.click("To the roof")
+  tab.press("right")
+  expect pen(tab) == (1, 0)
+}
+
+test "an arrow that's let go behind a dialog doesn't stay held" {
+  tab = open_tab("/")
+  tab.key_down("up")
+  tab.click("Nights")
+  tab.key_up("up")
+  stopped = pen(tab)
+  wait(1s)
+  expect pen(tab) == stopped and stopped.1 < 60
 }

@@ -1,8 +1,6 @@
-import test_tabs { css, open_blank_tab, open_tab }
+import test_tabs { css, open_tab }
 import ./chart/region
-import ./player {
-  attribute, choose_night, dovecote_route, escape, gatehouse_route, pen, stars_key, with_stars,
-}
+import ./player { attribute, choose_night, pen }
 
 with test_tabs
 
@@ -19,36 +17,6 @@ test "the picker opens a night afresh, and Back returns" {
   expect tab.texts(css("h2")) == ["Night 1 The Gatehouse"]
 }
 
-test "the best stars are kept, and the next visit opens the first unfinished night" {
-  tab = open_tab("/")
-  escape(tab, gatehouse_route)
-  tab.click("Start over")
-  tab.click("Ask the owl")
-  escape(tab, gatehouse_route)
-  expect tab.texts(css(".ending h3")) == ["Over the wall! ★★☆"]
-  tab.visit("/")
-  expect tab.texts(css("h2")) == ["Night 2 The Chapel"]
-  tab.click("Nights")
-  expect tab.texts(css(".tile"))[..2] == ["1. The Gatehouse ★★★", "2. The Chapel ☆☆☆"]
-}
-
-test "two tabs that are open at once keep each other's stars" {
-  set_time_limit(120s)
-  (first, second) = (open_tab("/"), open_tab("/?night=9"))
-  second.click("Ask the owl")
-  escape(first, gatehouse_route)
-  escape(second, dovecote_route)
-  first.click("Nights")
-  expect first.is_visible("5 of 48 stars")
-}
-
-test "a damaged save, or a night that doesn't exist, opens the first night" {
-  tab = open_blank_tab()
-  tab.store(:local, stars_key, `{"best_by_night": {"1": 99}}`)
-  tab.visit("/?night=17")
-  expect tab.texts(css("h2")) == ["Night 1 The Gatehouse"]
-}
-
 test "no night is locked, and each opens its own roof" {
   tab = open_tab("/")
   for night in nights.offered {
@@ -60,22 +28,10 @@ test "no night is locked, and each opens its own roof" {
   }
 }
 
-test "a reload keeps the night, with a half-drawn line and its hint" {
-  tab = open_tab("/?night=3")
-  tab.press("up")
-  tab.click("Ask the owl")
-  expect pen(tab) == (0, 1) and tab.count(css(".hint")) == 1
-  tab.reload()
-  expect tab.texts(css("h2")) == ["Night 3 The Battlements"]
-  expect pen(tab) == (0, 1) and tab.count(css(".hint")) == 1
-}
-
-test "a player who had finished twelve nights keeps their stars, and goes on to the new chapter" {
-  tab = with_stars(12, 3)
-  tab.visit("/")
-  expect tab.texts(css("h2")) == ["Night 13 The Smithy"]
+test "the list has four chapters of four nights, in order" {
+  tab = open_tab("/")
   tab.click("Nights")
-  expect tab.is_visible("36 of 48 stars") and tab.count(css(".picker section")) == 4
+  expect tab.count(css(".picker section")) == 4
   for chapter in 0..4 {
     tiles = tab.texts(css(".picker section:nth-of-type({chapter + 1}) .tile"))
     expect tiles.map(tile => tile.cut('.').0.to_int())

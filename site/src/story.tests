@@ -49,7 +49,7 @@ test "night 13's lock opens at 8 steps, and Undo, Redo and Start over shut and o
   }
 }
 
-test "night 12 now leads to night 13" {
+test "night 12 leads to night 13" {
   set_time_limit(120s)
   tab = open_tab("/?night=12")
   escape(tab, waypoints(plan_of_night(12)))

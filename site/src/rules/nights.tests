@@ -8,7 +8,7 @@ expect offered.map(night => night.number) == List.filled_by(16, i => i + 1)
 expect offered.map(night => Int(night.light)) == [0, 0, 0, 0, 1, 1, 1, 1, 2, 2, 2, 2, 0, 0, 1, 2]
 expect has_route(plain) and not has_route(moat)
 
-test "the last four nights are the ticket's" {
+test "only the last four nights have locks, and these are their roofs" {
   expect offered[..12].all(night => night.plan.locks.is_empty())
   expect offered[12..].map(
     night => "{link.encode(night.plan)} {link.encode_locks(night.plan.locks)}"

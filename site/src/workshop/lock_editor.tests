@@ -111,15 +111,3 @@ test "the route that's shown goes by every lock" {
     expect bends.any(bend => (bend.x - lock.x).abs() <= 8.0 and (bend.y - lock.y).abs() <= 8.0)
   }
 }
-
-test "the locks' buttons are in the window on a desktop, and a lock at the edge widens no phone" {
-  tab = open_tab("/?build=5__&locks=480x480")
-  for (width, height) in [(1280, 720), (1280, 800), (1366, 768), (1440, 900), (1920, 1080)] {
-    tab.resize(width, height)
-    button = tab.bounding_box("Remove a lock")
-    expect (width, button.y + button.height <= F64(height)) == (width, true)
-  }
-
-  tab.resize(320, 568)
-  expect not tab.overflows_horizontally(css("html"))
-}

@@ -1,4 +1,5 @@
-import test_tabs { BoundingBox, BrowserTab, css, wait }
+// How each screen fits its window, from a small phone to a desktop.
+import test_tabs { BoundingBox, BrowserTab, css, open_tab, wait }
 import ./player { escape, open_locks, open_window, pen, stroke, waypoints }
 import ./rules/samples { bump, plan_of_night, smithy_code }
 
@@ -144,4 +145,55 @@ test "from 320 px up, no screen scrolls sideways, and no control is squeezed or 
   }
 
   expect faults == []
+}
+
+test "on a phone, the castle and the chart are in view together, and the chart stays put" {
+  tab = open_tab("/")
+  tab.resize(360, 740)
+  chart = tab.bounding_box(css(".chart"))
+  expect chart.y + chart.height <= 740.0 and not tab.overflows_horizontally(css("html"))
+  tab.press("right")
+  wait(200ms)
+  expect tab.bounding_box(css(".chart")) == chart
+  tab.click("Build")
+  expect not tab.overflows_horizontally(css("html"))
+}
+
+test "on a phone that's on its side, the gauge's words don't run into the guard's" {
+  tab = open_tab("/")
+  tab.resize(667, 375)
+  tab.key_down("up")
+  wait(500ms)
+  expect tab.has_text(css(".gauge"), "Bruno is") and not tab.overflows_horizontally(css(".gauge"))
+}
+
+test "at any size, the readings fit, and new words don't move the chart" {
+  set_time_limit(120s)
+  tab = open_tab(each("/", "/?roof=9__&locks=9x9.200x200.300x300"))
+  tab.set_frame_rate(10)
+  for (width, height) in [
+    (320, 568), (360, 740), (430, 932), (568, 320), (667, 375), (768, 1024), (932, 430),
+    (1280, 720),
+  ] {
+    tab.resize(width, height)
+    tab.click("Start over")
+    chart = tab.bounding_box(css(".chart"))
+    tab.press("up")
+    wait(500ms)
+    expect tab.has_text(css(".gauge"), "Bruno is") and tab.bounding_box(css(".chart")) == chart
+    expect (width, tab.overflows_horizontally(css(".gauge, .tugs, .locks, .figures")))
+      == (width, false)
+  }
+}
+
+test "the locks' buttons are in the window on a desktop, and a lock at the edge widens no phone" {
+  tab = open_tab("/?build=5__&locks=480x480")
+  for (width, height) in [(1280, 720), (1280, 800), (1366, 768), (1440, 900), (1920, 1080)] {
+    tab.resize(width, height)
+    button = tab.bounding_box("Remove a lock")
+    expect (width, button.y + button.height <= F64(height)) == (width, true)
+  }
+
+  tab.resize(320, 568)
+  expect not tab.overflows_horizontally(css("html"))
 }
