@@ -1,7 +1,7 @@
 import test_tabs { BrowserTab, css, open_tab, wait }
 import ./player {
-  Hand, clicks, drag, escape, gatehouse_route, hold_at, is_untouched, line, move_to, open_window,
-  pen, stroke,
+  Hand, castle_stroke, clicks, drag, escape, gatehouse_route, hold_at, is_untouched, line, move_to,
+  open_window, pen, stroke,
 }
 import ./rules/samples { smithy_code }
 import ./shapes { Vector }
@@ -155,6 +155,17 @@ test "a double press that closes a dialog doesn't pick up a lock in the workshop
   stroke(tab, [(440, 440), (300, 300)])
   wait(1s)
   expect tab.address().contains("locks=300x300")
+}
+
+test "a double press that closes a dialog does pick up a corner of the castle" {
+  tab = open_window("/?build=5_5x30_", 1280, 800)
+  corner = middle(tab, css(".handle .dot"))
+  tab.click("How to play")
+  press(tab, corner)
+  expect tab.count(css("dialog")) == 0
+  wait(100ms)
+  castle_stroke(tab, [(5, 30), (5, 40)])
+  expect tab.address() == "/?build=5_5x40_&light=moon"
 }
 
 test "a double press that closes a dialog doesn't work a button beneath it" {

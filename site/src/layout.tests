@@ -197,3 +197,10 @@ test "the locks' buttons are in the window on a desktop, and a lock at the edge 
   tab.resize(320, 568)
   expect not tab.overflows_horizontally(css("html"))
 }
+
+test "on a desktop, a climb and the workshop have the castle and the chart in the same places" {
+  tab = open_window(each("/?night=16", "/?build=5__"), 1280, 800)
+  (castle, chart) = (tab.bounding_box(css(".scene")), tab.bounding_box(css(".chart")))
+  expect (castle.x.round(), castle.width.round()) == (16.0, 654.0)
+  expect (chart.x.round(), chart.width.round()) == (690.0, 574.0)
+}

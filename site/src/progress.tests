@@ -40,3 +40,11 @@ test "with three stars saved for each of twelve nights, the next visit opens nig
   tab.click("Nights")
   expect tab.is_visible("36 of 48 stars")
 }
+
+test "with a star for every night, the next visit opens the first" {
+  tab = with_stars(16, 1)
+  tab.visit("/")
+  expect tab.texts(css("h2")) == ["Night 1 The Gatehouse"]
+  tab.click("Nights")
+  expect tab.is_visible("16 of 48 stars")
+}

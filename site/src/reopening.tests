@@ -1,6 +1,7 @@
 import random
 import test_tabs { css, open_blank_tab, open_tab, wait }
-import ./player { choose_night, clicks, escape, open_locks, pen }
+import ./player { choose_night, clicks, escape, open_locks, open_window, pen }
+import ./rules/samples { smithy_code }
 
 with test_tabs
 
@@ -35,6 +36,42 @@ test "in a browser that keeps nothing, choosing the night that's showing leaves 
   clicks(tab, [(100, 100)])
   choose_night(tab, "The Smithy")
   expect pen(tab) == (100, 100) and tab.is_enabled("Undo")
+}
+
+test "Start over after an escape leaves nothing to open again, but a replay does" {
+  set_time_limit(120s)
+  route = [(291, 291), (174, 406), (291, 291), (480, 480)]
+  tab = open_window("/?night=13", 1280, 800)
+  clicks(tab, route)
+  tab.click("Start over")
+  clicks(tab, [(100, 100)])
+  choose_night(tab, "The Smithy")
+  expect pen(tab) == (100, 100)
+  tab.click("Undo")
+  expect pen(tab) == (0, 0)
+
+  clicks(tab, route)
+  wait(2s)
+  tab.click("Watch again")
+  wait(1s)
+  expect pen(tab) != (0, 0)
+  choose_night(tab, "The Smithy")
+  for _ in 0..2 {
+    expect pen(tab) == (0, 0) and open_locks(tab) == ("0 of 1 locks open", "")
+    wait(1s)
+  }
+}
+
+test "choosing a night from a link to its roof, or from the workshop, opens its own line" {
+  tab = open_window("/?night=13", 1280, 800)
+  clicks(tab, [(100, 100)])
+  tab.visit("/?roof={smithy_code}&locks=166x414")
+  clicks(tab, [(200, 200)])
+  choose_night(tab, "The Smithy")
+  expect tab.address() == "/?night=13" and pen(tab) == (100, 100) and tab.is_disabled("Undo")
+  tab.click("Build")
+  choose_night(tab, "The Smithy")
+  expect pen(tab) == (100, 100)
 }
 
 type Visitor = first | second

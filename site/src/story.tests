@@ -1,5 +1,5 @@
 import test_tabs { css, open_tab, wait }
-import ./player { clicks, escape, open_locks, pen, stars_key, waypoints }
+import ./player { clicks, escape, open_locks, open_window, pen, stars_key, waypoints }
 import ./rules/samples { plan_of_night }
 
 with test_tabs
@@ -55,4 +55,15 @@ test "night 12 leads to night 13" {
   escape(tab, waypoints(plan_of_night(12)))
   tab.click("Next night")
   expect tab.texts(css("h2")) == ["Night 13 The Smithy"]
+}
+
+test "the last night leads to another roof, by lantern, with 5 ft of slack and no locks" {
+  set_time_limit(120s)
+  tab = open_window("/?night=16", 1280, 800)
+  escape(tab, waypoints(plan_of_night(16)))
+  tab.click("Another roof")
+  expect tab.texts(css("h2")) == ["Lantern An Uncharted Roof"]
+    and tab.count(css("[mask] .safe")) == 1
+  expect tab.texts(css(".gauge")) == ["Dead level · 5 ft of slack"]
+  expect tab.count(css(".padlock, .locks")) == 0
 }

@@ -1,5 +1,5 @@
-import test_tabs { css, open_tab }
-import ../player { castle_stroke, drag }
+import test_tabs { css, open_tab, wait }
+import ../player { castle_stroke, drag, open_window }
 
 with test_tabs
 
@@ -71,4 +71,23 @@ test "an arrow with Alt, Control or Command is left to the browser, and moves no
       expect tab.address() == "/?build=5_20x30_"
     }
   }
+}
+
+test "a press near a corner doesn't move it, and a drag brings it to the pointer" {
+  tab = open_window("/?build=5_20x30_&locks=100x100", 1280, 800)
+  castle_stroke(tab, [(23, 30)])
+  expect tab.address() == "/?build=5_20x30_&locks=100x100"
+  castle_stroke(tab, [(23, 30), (23, 31)])
+  expect tab.address() == "/?build=5_23x31_&locks=100x100&light=moon"
+}
+
+test "a second finger on another corner takes over the drag" {
+  tab = open_tab("/?build=5_20x30_20x30")
+  editor = css(".editor")
+  tab.finger_down(editor, -300.0, -300.0)
+  tab.finger_down(editor, 300.0, -300.0, finger: 2)
+  tab.finger_move(editor, -300.0, -500.0)
+  tab.finger_move(editor, 300.0, -400.0, finger: 2)
+  wait(1s)
+  expect tab.address() == "/?build=5_20x30_20x40&light=moon"
 }

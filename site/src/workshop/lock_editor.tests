@@ -1,5 +1,5 @@
 import test_tabs { BrowserTab, css, open_tab, wait }
-import ../player { hold, line, move_to, position, stroke }
+import ../player { clicks, hold, line, move_to, open_window, position, stroke }
 import ../reading
 import ../shapes { Vector }
 
@@ -110,4 +110,22 @@ test "the route that's shown goes by every lock" {
   for lock in [Vector(400.0, 40.0), Vector(140.0, 380.0)] {
     expect bends.any(bend => (bend.x - lock.x).abs() <= 8.0 and (bend.y - lock.y).abs() <= 8.0)
   }
+}
+
+test "a press near a lock doesn't move it, and a drag brings it to the pointer" {
+  tab = open_window("/?build=5_20x30_&locks=100x100", 1280, 800)
+  clicks(tab, [(120, 100)])
+  expect tab.address() == "/?build=5_20x30_&locks=100x100"
+  stroke(tab, [(120, 100), (121, 101)])
+  expect locks_in_address(tab) == "121x101"
+}
+
+test "a second finger on another lock takes over the drag" {
+  tab = open_tab("/?build=5__&locks=100x100.300x300")
+  hold(tab, (100, 100), hand: :finger)
+  tab.finger_down(css(".chart"), 300.0, 180.0, finger: 2)
+  move_to(tab, (50, 50), hand: :finger)
+  tab.finger_move(css(".chart"), 400.0, 80.0, finger: 2)
+  wait(1s)
+  expect locks_in_address(tab) == "100x100.400x400"
 }

@@ -1,5 +1,5 @@
 import test_tabs { BrowserTab, css, open_tab, wait }
-import ../player { attribute, castle_stroke, drag, line }
+import ../player { attribute, castle_stroke, drag, line, open_window }
 import ../rules/plan { Slack }
 import ../shapes { Vector }
 
@@ -146,6 +146,15 @@ test "Back undoes a whole drag, and only the last" {
     tab.back()
   }
 
+  expect tab.address() == "/?build=5_20x30_"
+}
+
+test "a corner's keys join the drag just before them, so one Back undoes both" {
+  tab = open_window("/?build=5_20x30_", 1280, 800)
+  castle_stroke(tab, [(20, 30), (20, 40)])
+  for key in ["up", "right"] { tab.press(key) }
+  expect tab.address() == "/?build=5_21x41_&light=moon"
+  tab.back()
   expect tab.address() == "/?build=5_20x30_"
 }
 
