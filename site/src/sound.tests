@@ -1,4 +1,4 @@
-// test/chromium.mjs checks which notes are played.
+// test/sound.mjs checks which notes are played.
 import test_tabs { css, open_tab }
 import ./player { escape }
 

@@ -84,37 +84,30 @@ export async function mouse(type, button, buttons, place) {
   await send("Input.dispatchMouseEvent", { type, button, buttons, clickCount: 1, ...await onScreen(place) });
 }
 
-// Clicks these points of the chart, each given as [Pip's steps, Bruno's steps].
-export async function clickPoints(points) {
-  for (const [across, up] of points) {
-    await mouse("mousePressed", "left", 1, [".chart", across, 480 - up]);
-    await mouse("mouseReleased", "left", 0, [".chart", across, 480 - up]);
-  }
-}
-
-// Each tab has this, to read a screenshot with.
-async function pixelsOf(base64) {
-  const png = Uint8Array.from(atob(base64), letter => letter.charCodeAt(0));
-  const picture = await createImageBitmap(new Blob([png]));
-  const canvas = new OffscreenCanvas(picture.width, picture.height).getContext("2d");
-  canvas.drawImage(picture, 0, 0);
-  return canvas.getImageData(0, 0, picture.width, picture.height);
-}
-
 // `source` runs before the code of each page that the tab opens.
 export async function openBlankTab(source = "") {
   session = undefined;
   const { targetId } = await send("Target.createTarget", { url: "about:blank" });
   session = (await send("Target.attachToTarget", { targetId, flatten: true })).sessionId;
   await send("Page.enable");
-  await send("Page.addScriptToEvaluateOnNewDocument", { source: `${pixelsOf}; ${source}` });
+  await send("Page.addScriptToEvaluateOnNewDocument", { source });
 }
 
-export async function quit() {
+async function quit() {
   chromium.kill();
   await exited;
   server.close();
 
   // Chromium's helpers can outlive it for a moment, and add files that only a fresh try would see.
   await rm(profile, { recursive: true, force: true, maxRetries: 5 });
+}
+
+// Runs a script's checks, beginning in a blank tab, and leaves nothing running.
+export async function inChromium(checks) {
+  try {
+    await openBlankTab();
+    await checks();
+  } finally {
+    await quit();
+  }
 }
