@@ -1,7 +1,7 @@
 // The screen on which a roof is climbed.
 import icons { Icon }
 import widgets/shortcuts
-import ./arrows { Arrows, is_arrow }
+import ./arrows { Arrows, direction }
 import ./book { Book }
 import ./chart/chart { Chart, Grip }
 import ./double_press
@@ -81,11 +81,11 @@ pub view Play(
 
     // A Mac doesn't report keys that are let go while Command is down.
     if event.meta { @arrows = Arrows() }
-    if not is_arrow(event) { return }
+    way = direction(event) else return
     event.prevent_default()
     if event.repeat { return }
     if not @arrows.is_any_held() { @attempt.begin_stroke() }
-    @arrows.press(event.key)
+    @arrows.press(way)
 
     // A tap that's over before the next frame still takes a step.
     @attempt.nudge(@arrows.heading())

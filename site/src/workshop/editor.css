@@ -1,7 +1,5 @@
 .editor { touch-action: none }
-.handle { cursor: grab; outline: none }
-.reach { fill: transparent }
-.handle:is(:hover, :focus-visible) .reach { fill: #fff4 }
+.handle:is(:hover, :focus-visible) :global(.reach) { fill: #fff4 }
 .dot { stroke: var(--paper); stroke-width: 6; pointer-events: none }
 .west .dot { fill: var(--pip) }
 .east .dot { fill: var(--bruno) }

@@ -1,6 +1,4 @@
 // The castle, with a handle on each corner of its roof.
-import math { pi }
-import ../arrows { is_arrow }
 import ../rules/nights { Light }
 import ../rules/plan { Corner, Plan }
 import ../scene/castle { Backdrop }
@@ -9,6 +7,7 @@ import ../scene/levers { Chain, Levers }
 import ../scene/skyline { Wing }
 import ../shapes { Vector }
 import ./editing { Chosen }
+import ./handle { Handle }
 
 // A corner can be picked up from this far away.
 const reach = 5.0 * skyline.scale
@@ -32,6 +31,12 @@ pub view Editor(plan: Plan, light: Light, edit chosen: Chosen, on.move: Plan) {
     on.move(
       editing.on_wing(plan, wing, corners => editing.move_corner(edit corners, index, to.0, to.1))
     )
+  }
+
+  fn pick_up(event: PointerEvent, wing: Wing, index: Int) {
+    if event.button != 0 { return }
+    @chosen.set(wing, index)
+    @grip = Grip { pointer: event.id, wing, index }
   }
 
   fn follow(event: PointerEvent) {
@@ -66,13 +71,13 @@ pub view Editor(plan: Plan, light: Light, edit chosen: Chosen, on.move: Plan) {
       for wing in Wing.all {
         marked = editing.marked(wing.corners(plan), @chosen.on(wing))
         for index, corner in wing.corners(plan) key index {
-          <Handle
+          <CornerHandle
             wing={wing}
             corner={corner}
             places={@places}
             is_marked={marked.has(corner)}
             on.choose={@chosen.set(wing, index)}
-            on.grab={@grip = Grip { pointer: value, wing, index }}
+            on.press={pick_up(value, wing, index)}
             on.step={move(wing, index, value)}
           />
         }
@@ -81,72 +86,33 @@ pub view Editor(plan: Plan, light: Light, edit chosen: Chosen, on.move: Plan) {
   </div>
 }
 
-view Handle(
+view CornerHandle(
   wing: Wing,
   corner: Corner,
   places: [Vector],
   is_marked: Bool,
   on.choose,
-  on.grab: Int,
+  on.press: PointerEvent,
   on.step: (Int, Int),
 ) {
-  fn grab(event: PointerEvent) {
-    if event.button != 0 { return }
-    on.choose()
-    on.grab(event.id)
-  }
-
-  fn press(event: KeyEvent) {
-    if not is_arrow(event) { return }
-    (right, up) = arrow_direction(event.key) else return
-    event.prevent_default()
+  fn step(right: Int, up: Int) {
     on.choose()
     on.step((corner.inward + if wing == :west { right } else { -right }, corner.height + up))
   }
 
-  <g
+  <Handle
     class="handle {wing.name}"
     class.marked={is_marked}
-    transform="translate({wing.place_corner(corner).pair()})"
-    role="button"
-    tabindex="0"
+    place={wing.place_corner(corner)}
+    places={places}
+    reach={reach}
     aria-label="{wing.climber}’s corner, {corner.inward} ft in and {corner.height} ft up"
     aria-description={if is_marked { "Marked for removal" } else { none }}
     on.focus={on.choose()}
-    on.pointerdown={grab(event)}
-    on.pointermove={}
-    on.keydown={press(event)}
+    on.press={on.press(value)}
+    on.step={step(value.0, value.1)}
   >
-    <polygon
-      class="reach"
-      points={shapes.points(area_of(wing.place_corner(corner), places, reach))}
-    />
     <circle class="dot" r={if is_marked { 26 } else { 18 }}/>
     if is_marked { <path class="minus" d="M-14 0H14"/> }
-  </g>
-}
-
-// The part of the circle round a handle that's no nearer to another, measured from that handle. So
-// no handle covers its neighbor, and a press takes hold of the nearest.
-pub fn area_of(place: Vector, places: [Vector], radius: F64) -> List<Vector> {
-  var area = List.filled_by(32, i => {
-    angle = F64(i) * 2.0 * pi / 32.0
-    Vector(angle.cos(), angle.sin()) * radius
-  })
-
-  for other in places {
-    if other == place { continue }
-    half = (other - place) / 2.0
-    area = shapes.clip(area, at => (half.x - at.x) * half.x + (half.y - at.y) * half.y)
-  }
-
-  area
-}
-
-pub table arrow_direction(key: Str) -> (Int, Int)? {
-  "ArrowLeft"  => (-1, 0)
-  "ArrowRight" => (1, 0)
-  "ArrowUp"    => (0, 1)
-  "ArrowDown"  => (0, -1)
-  else         => none
+  </Handle>
 }

@@ -1,5 +1,3 @@
-.lock { cursor: grab; outline: none }
-.reach { fill: transparent }
-.lock:is(:hover, :focus) .reach { fill: #ffcf5c44 }
-.lock:focus-visible .reach { stroke: var(--gold); stroke-width: 2 }
+.lock:is(:hover, :focus) :global(.reach) { fill: #ffcf5c44 }
+.lock:focus-visible :global(.reach) { stroke: var(--gold); stroke-width: 2 }
 .figure { pointer-events: none }

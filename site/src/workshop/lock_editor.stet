@@ -1,13 +1,11 @@
 // The workshop's chart, with a handle on each lock.
-import ../arrows { is_arrow }
 import ../chart/chart { Preview }
 import ../chart/layout { place }
 import ../chart/padlock { Padlock }
 import ../double_press
 import ../rules/plan { Plan }
 import ../rules/roof { Point }
-import ../shapes
-import ./editor { area_of, arrow_direction }
+import ./handle { Handle }
 
 // A lock can be picked up from this many steps away.
 const reach = 26.0
@@ -45,10 +43,7 @@ pub view LockEditor(plan: Plan, route: [Point], on.drag: Plan, on.step: Plan) {
     if @grip?.pointer == event.id { @grip = none }
   }
 
-  fn press(event: KeyEvent, index: Int) {
-    if not is_arrow(event) { return }
-    (right, up) = arrow_direction(event.key) else return
-    event.prevent_default()
+  fn step(index: Int, right: Int, up: Int) {
     on.step(moved(index, plan.locks[index].shifted(right, up) else return))
   }
 
@@ -61,22 +56,17 @@ pub view LockEditor(plan: Plan, route: [Point], on.drag: Plan, on.step: Plan) {
     on.contextmenu={if @grip is not none { event.prevent_default() }}
   >
     for index, lock in plan.locks key index {
-      <g
+      <Handle
         class="lock"
-        transform="translate({place(lock).pair()})"
-        role="button"
-        tabindex="0"
+        place={place(lock)}
+        places={plan.locks.map(place)}
+        reach={reach}
         aria-label="Lock {index + 1}, at step {lock.across} for Pip and {lock.up} for Bruno"
-        on.pointerdown={pick_up(event, index)}
-        on.pointermove={}
-        on.keydown={press(event, index)}
+        on.press={pick_up(value, index)}
+        on.step={step(index, value.0, value.1)}
       >
-        <polygon
-          class="reach"
-          points={shapes.points(area_of(place(lock), plan.locks.map(place), reach))}
-        />
         <g class="figure"><Padlock number={index + 1} is_open={false}/></g>
-      </g>
+      </Handle>
     }
   </Preview>
 }

@@ -1,0 +1,2 @@
+g { cursor: grab; outline: none }
+.reach { fill: transparent }
