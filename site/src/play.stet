@@ -3,8 +3,9 @@ import icons { Icon }
 import widgets/shortcuts
 import ./arrows { Arrows, direction }
 import ./book { Book }
-import ./chart/chart { Chart, Grip }
+import ./chart/chart { Chart }
 import ./double_press
+import ./dragging
 import ./ending { Ending }
 import ./frames { Frames }
 import ./gauge { Gauge, LockCount, Tugs }
@@ -13,6 +14,7 @@ import ./rules/attempt { Attempt, Stars }
 import ./rules/nights { Light }
 import ./rules/route { CheckedRoof }
 import ./scene/scene { Scene }
+import ./shapes { Vector }
 import ./soundtrack { Soundtrack }
 
 type Command = undo | redo | start_over | ask_owl
@@ -34,9 +36,9 @@ pub view Play(
 ) {
   var attempt = resumed else Attempt(checked)
   var has_opened = false
-  var grip: Grip? = none
   var arrows = Arrows()
   var listener = shortcuts.Listener()
+  live grip = dragging.grip<Vector>(:knot)
 
   // All that's shown comes from the attempt, so it can't be of some other roof.
   live climbed = @attempt.climb.checked
@@ -93,7 +95,7 @@ pub view Play(
 
   fn run(command: Command) {
     // The others move the pen, and a pointer that still held it would pull it straight back.
-    if command != :ask_owl { @grip = none }
+    if command != :ask_owl { @grip.let_go() }
     match command {
       :undo => @attempt.undo()
       :redo => @attempt.redo()
@@ -124,7 +126,7 @@ pub view Play(
         <Ending attempt={@attempt} on.replay={@attempt.replay()}>onward()</Ending>
       }
     </div>
-    <div class="square"><Chart light={light} attempt={edit @attempt} grip={edit @grip}/></div>
+    <div class="square"><Chart light={light} attempt={edit @attempt} grip={@grip}/></div>
     <p class="caption" role="status">{narration.describe(@attempt, light)}</p>
     <Tools attempt={@attempt} on.run={run(value)}/>
     <Soundtrack

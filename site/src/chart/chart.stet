@@ -1,5 +1,5 @@
 // The square in which the player draws.
-import ../double_press
+import ../dragging { DragArea, grip }
 import ../rules/attempt { Attempt }
 import ../rules/nights { Light }
 import ../rules/plan { Plan }
@@ -11,47 +11,31 @@ import ./owl { Owl }
 import ./padlock { Padlock }
 import ./region
 
-// The pointer that's drawing, and how far the pen was from it when it was picked up.
-pub data Grip { pointer: Int, offset: Vector }
-
-pub view Chart(light: Light, edit attempt: Attempt, edit grip: Grip?) {
+// The grip holds how far the pen was from the pointer when it was picked up.
+pub view Chart(light: Light, edit attempt: Attempt, grip: grip<Vector>) {
   live plan = @attempt.climb.checked.plan
   live line = layout.polyline(@attempt.climb.line)
 
+  // Unlike a press on a lock or a corner, this one already pulls.
   fn press(event: PointerEvent) {
-    if event.button != 0 or (@grip is some(held) and held.pointer != event.id) { return }
-    @grip = take_hold(@attempt.climb.tip(), event)
-    if @grip is none { return }
+    if not grip.pick_up(event, offset_from(@attempt.climb.tip(), event)) { return }
     @attempt.begin_stroke()
-    follow(event)
+    pull(grip.held_by(event) else return, event)
   }
 
-  fn follow(event: PointerEvent) {
-    if @grip is some(held) and held.pointer == event.id {
-      @attempt.pull_toward(layout.nearest_point(position(event) + held.offset))
-    }
+  fn pull(offset: Vector, event: PointerEvent) {
+    @attempt.pull_toward(layout.nearest_point(pointed_at(event) + offset))
   }
 
-  fn release(event: PointerEvent) {
-    if @grip?.pointer == event.id { @grip = none }
-  }
-
-  // A menu would swallow the release, and the pen would go on following the pointer.
-  fn hold_back_menu(event: PointerEvent) {
-    if @grip is not none { event.prevent_default() }
-  }
-
-  <svg
+  <DragArea
     class="chart"
     class.drawable={not @attempt.is_over()}
     viewBox={layout.view_box}
     role="img"
     aria-label="The chart"
+    grip={grip}
     on.pointerdown={press(event)}
-    on.pointermove={follow(event)}
-    on.pointerup={release(event)}
-    on.pointercancel={release(event)}
-    on.contextmenu={hold_back_menu(event)}
+    on.drag={pull(value.0, value.1)}
   >
     <rect class="fog" width={size} height={size}/>
     match if @attempt.is_over() { Light.moon } else { light } {
@@ -77,40 +61,45 @@ pub view Chart(light: Light, edit attempt: Attempt, edit grip: Grip?) {
     }
     // Once the line is finished, the pen rides along it with the climbers.
     <Pen point={if @attempt.is_over() { @attempt.pose().point } else { @attempt.climb.tip() }}/>
-  </svg>
+  </DragArea>
 }
 
-pub fn position(event: PointerEvent) -> Vector {
+fn pointed_at(event: PointerEvent) -> Vector {
   layout.from_shares(event.x / event.width, event.y / event.height)
 }
 
 // A press on the pen picks it up without moving it, and one on the square or the balloon draws a
-// line to there. Any other is a slip, and so is the rest of a double press that uncovered the
-// chart.
-fn take_hold(tip: Point, event: PointerEvent) -> Grip? {
-  if double_press.is_second_half(event) { return none }
-  offset = place(tip) - position(event)
+// line to there. Any other is a slip.
+fn offset_from(tip: Point, event: PointerEvent) -> Vector? {
+  offset = place(tip) - pointed_at(event)
   reach = if event.touch { 36.0 } else { 12.0 }
-  if offset.x.hypot(offset.y) <= reach { return Grip { pointer: event.id, offset } }
-  if not layout.is_on_target(position(event)) { return none }
-  Grip { pointer: event.id, offset: Vector {} }
+  if offset.x.hypot(offset.y) <= reach { return offset }
+  if layout.is_on_target(pointed_at(event)) { Vector {} } else { none }
 }
 
-// A chart that can't be drawn in, with a route on it. Its children are the handles of its locks.
-pub view Preview(plan: Plan, route: [Point], children: view(), ...svg) {
-  <svg
+// A chart that can't be drawn in, with a route on it. Its children are the handles of its locks,
+// and the grip holds a lock's index.
+pub view Preview(
+  plan: Plan,
+  route: [Point],
+  grip: grip<Int>,
+  children: view(),
+  on.drag: (Int, Point),
+) {
+  <DragArea
     class="chart"
     class.movable={not plan.locks.is_empty()}
     viewBox={layout.view_box}
     role={if plan.locks.is_empty() { "img" } else { "group" }}
     aria-label="This roof’s chart"
-    ...
+    grip={grip}
+    on.drag={on.drag((value.0, layout.nearest_point(pointed_at(value.1))))}
   >
     <Maze plan={plan}/>
     <polyline class="line" points={layout.polyline(route)}/>
     <Axes plan={plan}/>
     children()
-  </svg>
+  </DragArea>
 }
 
 view Maze(plan: Plan) {

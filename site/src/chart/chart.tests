@@ -1,7 +1,9 @@
 // On the first night, Pip's slopes end at steps 170, 282 and 480, at heights of 40, 14 and 60 ft.
 // Bruno's end at steps 165 and 480, at 16 and 60 ft. The rope has 7 ft of slack.
 import test_tabs { BrowserTab, css, open_tab, wait }
-import ../player { Hand, attribute, clicks, escape, is_untouched, line, move_to, pen, stroke }
+import ../player {
+  Hand, attribute, clicks, escape, is_untouched, line, move_to, pen, position, stroke,
+}
 import ../reading { covers, number, polygons }
 import ../rules/samples { smithy_code }
 
@@ -50,8 +52,8 @@ test "the chart shows this roof's safe region, and each side on its own axis" {
   // Pip is 9.4 ft up, and Bruno 11.6 ft.
   stroke(tab, [(40, 120)])
   wait(1s)
-  expect player.position(tab, ".marker.west") == Vector(40.0, 521.9)
-  expect player.position(tab, ".marker.east") == Vector(-40.7, 360.0)
+  expect position(tab, ".marker.west") == Vector(40.0, 521.9)
+  expect position(tab, ".marker.east") == Vector(-40.7, 360.0)
 }
 
 test "a second finger is ignored, and an interrupted touch keeps its line" {

@@ -1,4 +1,5 @@
 // The castle, with a handle on each corner of its roof.
+import ../dragging { DragArea }
 import ../rules/nights { Light }
 import ../rules/plan { Corner, Plan }
 import ../scene/castle { Backdrop }
@@ -12,18 +13,9 @@ import ./handle { Handle }
 // A corner can be picked up from this far away.
 const reach = 5.0 * skyline.scale
 
-data Grip { pointer: Int, wing: Wing, index: Int }
-
 pub view Editor(plan: Plan, light: Light, edit chosen: Chosen, on.move: Plan) {
-  var grip: Grip? = none
+  live grip = dragging.grip<(Wing, Int)>(:corner, sizes: [plan.west.size, plan.east.size])
   live places = Wing.all.flat_map(wing => wing.corners(plan).map(it => wing.place_corner(it)))
-
-  // Adding or removing a bump renumbers the corners, so a drag would go on with the wrong one.
-  task let_go {
-    restart on plan.west.size, plan.east.size
-
-    @grip = none
-  }
 
   fn move(wing: Wing, index: Int, to: (Int, Int)) {
     // Another finger may have removed this corner in the middle of a drag.
@@ -33,33 +25,20 @@ pub view Editor(plan: Plan, light: Light, edit chosen: Chosen, on.move: Plan) {
     )
   }
 
-  fn pick_up(event: PointerEvent, wing: Wing, index: Int) {
-    if event.button != 0 { return }
-    @chosen.set(wing, index)
-    @grip = Grip { pointer: event.id, wing, index }
-  }
-
-  fn follow(event: PointerEvent) {
-    if @grip is some(held) and held.pointer == event.id {
-      move(held.wing, held.index, held.wing.feet_at(event.x / event.width, event.y / event.height))
-    }
-  }
-
-  fn release(event: PointerEvent) {
-    if @grip?.pointer == event.id { @grip = none }
+  fn follow(corner: (Wing, Int), event: PointerEvent) {
+    (wing, index) = corner
+    move(wing, index, wing.feet_at(event.x / event.width, event.y / event.height))
   }
 
   <div class="scene by-{light.name}">
     <Backdrop plan={plan}/>
-    <svg
+    <DragArea
       class="cast editor"
       viewBox={skyline.view_box}
       role="group"
       aria-label="The roof’s corners"
-      on.pointermove={follow(event)}
-      on.pointerup={release(event)}
-      on.pointercancel={release(event)}
-      on.contextmenu={if @grip is not none { event.prevent_default() }}
+      grip={@grip}
+      on.drag={follow(value.0, value.1)}
     >
       <g transform="translate({skyline.mooring.pair()})">
         <Balloon is_boarded={false}/>
@@ -77,12 +56,12 @@ pub view Editor(plan: Plan, light: Light, edit chosen: Chosen, on.move: Plan) {
             places={@places}
             is_marked={marked.has(corner)}
             on.choose={@chosen.set(wing, index)}
-            on.press={pick_up(value, wing, index)}
+            on.press={if @grip.pick_up(value, (wing, index)) { @chosen.set(wing, index) }}
             on.step={move(wing, index, value)}
           />
         }
       }
-    </svg>
+    </DragArea>
   </div>
 }
 
