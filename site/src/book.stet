@@ -13,7 +13,7 @@ const first_draft = Plan([(9, 34), (18, 12), (28, 52), (38, 26)], [(15, 43), (30
 
 type Dialog = nights | help
 
-pub view Book(is_building: Bool = false, children: view(), on.choose_night: Int, ...div) {
+pub view Book(is_building: Bool = false, children: view(), ...div) {
   var open: Dialog? = none
 
   // A dialog hears each click in or around it, after whatever the click does.
@@ -26,11 +26,7 @@ pub view Book(is_building: Bool = false, children: view(), on.choose_night: Int,
     <main class="spread">children()</main>
     <toasts.ToastList/>
     if @open == :nights {
-      <Picker
-        on.choose={on.choose_night(value)}
-        on.close={@open = none}
-        on.click={after_click(event)}
-      />
+      <Picker on.close={@open = none} on.click={after_click(event)}/>
     }
     if @open == :help {
       <Help on.close={@open = none} on.click={after_click(event)}/>

@@ -4,13 +4,14 @@ import widgets/dialog
 import ./addresses
 import ./ending { StarRow }
 import ./progress
+import ./reopening
 import ./rules/nights { Light, Night }
 import ./scene/skyline
 import ./shapes
 
-pub view Picker(on.choose: Int, on.close, ...dialog) {
+pub view Picker(on.close, ...dialog) {
   fn pick(number: Int) {
-    on.choose(number)
+    reopening.choose(number)
     on.close()
   }
 

@@ -32,7 +32,6 @@ pub view Play(
   onward: view(),
   on.change: Attempt,
   on.escape: Stars,
-  on.choose_night: Int,
 ) {
   var attempt = resumed else Attempt(checked)
   var has_opened = false
@@ -109,12 +108,7 @@ pub view Play(
     }
   }
 
-  <Book
-    class="climb"
-    on.choose_night={on.choose_night(value)}
-    on.keydown={press(event)}
-    on.keyup={@arrows.release(event.key)}
-  >
+  <Book class="climb" on.keydown={press(event)} on.keyup={@arrows.release(event.key)}>
     heading()
     <div class="figures">
       <Gauge roof={@climbed.roof} point={@pose.point}/><Tugs count={@tugs}/>
