@@ -19,6 +19,7 @@ pub fn light() -> Light { Light.from_name(router.query("light") else "") else :m
 
 fn requested_night() -> Night? { nights.numbered(try (try router.query("night")).to_int()) }
 
+// This and `of_roof` lead to a climb, so outside a dialog, use double_press.stet's link or button.
 pub fn of_night(night: Night) -> Href { "?night={night.number}" }
 
 pub fn of_roof(plan: Plan, lit_by: Light) -> Href {

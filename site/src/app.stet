@@ -1,6 +1,8 @@
 import router
 import site
+import widgets/dialog
 import ./addresses
+import ./double_press
 import ./progress
 import ./shared { Refusal, Shared }
 import ./sound
@@ -11,6 +13,10 @@ const config = site.Config { base: "./" }
 
 // Nothing goes around `pluck`, which keeps a muted page silent.
 claim never uses sound.start_note except [sound.pluck]
+
+// A new button that opens a climb, or a new dialog, can't forget the double press.
+claim never uses router.push except [double_press.ClimbButton]
+claim never uses dialog.Dialog except [double_press.Dialog]
 
 view Page() {
   match addresses.screen() {

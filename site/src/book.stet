@@ -3,7 +3,6 @@
 import icons { Icon }
 import widgets/toasts
 import ./addresses
-import ./double_press
 import ./help { Help }
 import ./picker { Picker }
 import ./rules/plan { Plan }
@@ -16,20 +15,15 @@ type Dialog = nights | help
 pub view Book(is_building: Bool = false, children: view(), ...div) {
   var open: Dialog? = none
 
-  // A dialog hears each click in or around it, after whatever the click does.
-  fn after_click(click: PointerEvent) {
-    if @open is none { double_press.begin(click) }
-  }
-
   <div class="book dark" ...>
     <Masthead is_building={is_building} on.open={@open = value}/>
     <main class="spread">children()</main>
     <toasts.ToastList/>
     if @open == :nights {
-      <Picker on.close={@open = none} on.click={after_click(event)}/>
+      <Picker on.close={@open = none}/>
     }
     if @open == :help {
-      <Help on.close={@open = none} on.click={after_click(event)}/>
+      <Help on.close={@open = none}/>
     }
   </div>
 }

@@ -1,10 +1,10 @@
-import widgets/dialog
 import widgets/shortcuts { KeyCaps }
+import ./double_press { Dialog }
 import ./rules/attempt { tugs_to_wake }
 import ./rules/locks { lever_reach }
 
-pub view Help(on.close, ...dialog) {
-  <dialog.Dialog class="help" aria-label="How to play" on.close={on.close()} ...>
+pub view Help(on.close) {
+  <Dialog class="help" aria-label="How to play" on.close={on.close()}>
     <h2 tabindex="-1" autofocus>"How to play"</h2>
     <p>
       "Each point on the chart stands for two places on the roof. Across is how far Pip has come, "
@@ -40,5 +40,5 @@ pub view Help(on.close, ...dialog) {
       "."
     </p>
     <button class="primary" on.click={on.close()}>"To the roof"</button>
-  </dialog.Dialog>
+  </Dialog>
 }

@@ -1,7 +1,7 @@
 // The list of nights. All are open from the start, so a friend can be shown any of them.
 import icons { Icon }
-import widgets/dialog
 import ./addresses
+import ./double_press { Dialog }
 import ./ending { StarRow }
 import ./progress
 import ./reopening
@@ -9,13 +9,13 @@ import ./rules/nights { Light, Night }
 import ./scene/skyline
 import ./shapes
 
-pub view Picker(on.close, ...dialog) {
+pub view Picker(on.close) {
   fn pick(number: Int) {
     reopening.choose(number)
     on.close()
   }
 
-  <dialog.Dialog class="picker" aria-label="Choose a night" on.close={on.close()} ...>
+  <Dialog class="picker" aria-label="Choose a night" on.close={on.close()}>
     <header>
       <h2>"Sixteen nights"</h2>
       <p class="total">"{progress.total} of {nights.offered.size * 3} stars"</p>
@@ -37,7 +37,7 @@ pub view Picker(on.close, ...dialog) {
       listed={nights.offered.filter(it => not it.plan.locks.is_empty())}
       on.pick={pick(value)}
     />
-  </dialog.Dialog>
+  </Dialog>
 }
 
 view Chapter(title: Str, effect: Str, listed: [Night], on.pick: Int) {

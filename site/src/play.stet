@@ -4,7 +4,7 @@ import widgets/shortcuts
 import ./arrows { Arrows, direction }
 import ./book { Book }
 import ./chart/chart { Chart }
-import ./double_press
+import ./double_press { GuardedButton }
 import ./dragging
 import ./ending { Ending }
 import ./frames { Frames }
@@ -133,23 +133,18 @@ pub view Play(
 }
 
 view Tools(attempt: Attempt, on.run: Command) {
-  // These lie beneath the list of nights, where a double press could otherwise wipe out a line.
-  fn press(click: PointerEvent, command: Command) {
-    if not double_press.is_second_half(click) { on.run(command) }
-  }
-
   <div class="tools">
-    <button disabled={not attempt.can_undo()} on.click={press(event, :undo)}>
+    <GuardedButton disabled={not attempt.can_undo()} on.press={on.run(:undo)}>
       <Icon name={icons.undo_2}/>"Undo"
-    </button>
-    <button disabled={not attempt.can_redo()} on.click={press(event, :redo)}>
+    </GuardedButton>
+    <GuardedButton disabled={not attempt.can_redo()} on.press={on.run(:redo)}>
       <Icon name={icons.redo_2}/>"Redo"
-    </button>
-    <button on.click={press(event, :start_over)}>
+    </GuardedButton>
+    <GuardedButton on.press={on.run(:start_over)}>
       <Icon name={icons.rotate_ccw}/>"Start over"
-    </button>
-    <button disabled={attempt.is_over()} on.click={press(event, :ask_owl)}>
+    </GuardedButton>
+    <GuardedButton disabled={attempt.is_over()} on.press={on.run(:ask_owl)}>
       <Icon name={icons.bird}/>"Ask the owl"
-    </button>
+    </GuardedButton>
   </div>
 }

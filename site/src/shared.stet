@@ -3,7 +3,7 @@ import browser
 import widgets/toasts
 import ./addresses
 import ./book { Book, Heading }
-import ./double_press
+import ./double_press { ClimbLink }
 import ./new_roof { NewRoofButton }
 import ./play { Play }
 import ./rules/nights { Light }
@@ -50,9 +50,7 @@ pub view Refusal(title: Str, reason: Str) {
     <section class="refusal">
       <h2>{title}</h2>
       <p>{reason}</p>
-      <a class="button primary" href="?" on.click={double_press.begin(event)}>
-        "Back to the story"
-      </a>
+      <ClimbLink to="?">"Back to the story"</ClimbLink>
     </section>
   </Book>
 }

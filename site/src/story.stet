@@ -2,7 +2,7 @@
 import icons { Icon }
 import ./addresses
 import ./book { Heading }
-import ./double_press
+import ./double_press { ClimbLink }
 import ./new_roof { NewRoofButton }
 import ./play { Play }
 import ./progress
@@ -26,14 +26,9 @@ pub view Story(night: Night) {
     }
     view onward() {
       if nights.after(night.number) is some(next) {
-        <a
-          class="button primary"
-          href={addresses.of_night(next)}
-          autofocus
-          on.click={double_press.begin(event)}
-        >
+        <ClimbLink to={addresses.of_night(next)} autofocus>
           "Next night" <Icon name={icons.arrow_right}/>
-        </a>
+        </ClimbLink>
       } else {
         <NewRoofButton light={:lantern}/>
       }

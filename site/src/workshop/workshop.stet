@@ -3,7 +3,7 @@ import icons { Icon }
 import router
 import ../addresses
 import ../book { Book, Heading }
-import ../double_press
+import ../double_press { ClimbButton }
 import ../rules/inventing
 import ../rules/nights { Light }
 import ../rules/plan { Plan }
@@ -37,21 +37,16 @@ pub view Workshop(plan: Plan, light: Light) {
     revise(inventing.invent(Random.below(Int.max_value())))
   }
 
-  fn climb(click: PointerEvent) {
-    double_press.begin(click)
-    router.push(addresses.of_roof(plan, light))
-  }
-
   <Book is_building={true}>
     <Heading label="Workshop" title="Build a Roof">
       "Drag corners and locks. − removes marked corners. Your browser’s Back undoes an edit."
     </Heading>
     <div class="figures">
       <p class="verdict" class.refused={@route is none} role="status">{describe(@verdict)}</p>
-      <button class="primary" disabled={@route is none} on.click={climb(event)}>
+      <ClimbButton to={() => addresses.of_roof(plan, light)} disabled={@route is none}>
         "Climb it"
         <Icon name={icons.arrow_right}/>
-      </button>
+      </ClimbButton>
     </div>
     <div class="picture">
       <Editor
