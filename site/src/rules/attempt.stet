@@ -1,11 +1,13 @@
 // One try at a roof. This turns a hand's movements into steps, and keeps them for Undo.
 import extra/undo
 import ./climb { Climb }
+import ./detour
 import ./hints
 import ./locks { are_all_open, is_escape, is_open, unchained_at }
 import ./playback { Playback, Pose }
 import ./roof { Point, last_foothold, start, summit }
 import ./route { CheckedRoof }
+import ./search
 
 // The pen slides along an edge only while the pointer is this near, in steps. A pointer that's
 // further off could drag it through half the maze.
@@ -85,7 +87,7 @@ pub fn Attempt.pull_toward(edit self, target: Point) {
 
   // The pen is never stranded a short way round from the pointer, and a hard pull is never free.
   claim if not @is_over() and @climb.tip().steps_to(target) > 4 {
-    @climb.roof().is_far(@climb.tip(), target)
+    detour.has_no_short_way(@climb.roof(), @climb.tip(), target)
   }
 
   claim if not @is_over() and @climb.tip().steps_to(target) > 14 {
@@ -172,12 +174,8 @@ fn finish_if_near(edit climb: Climb, from: Int) {
   if climb.is_over() { return }
 
   // On a roof that a player built, a last dip can block the direct way.
-  way = hints.way(climb.roof(), climb.tip(), :balloon)
-  for i in 1..way.size {
-    invariant climb.is_over() or climb.tip() == way[i - 1]
-
-    _ = climb.step(way[i])
-  }
+  way = search.sure_way(climb.roof(), climb.tip(), :balloon)
+  climb.walk(way)
 }
 
 pub fn Attempt.stars(self) -> Stars {

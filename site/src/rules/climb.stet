@@ -1,5 +1,5 @@
 // The player's line on the chart. Whatever the page does to it, it stays a legal line.
-import ./detour
+import ./detour { has_no_short_way }
 import ./locks { is_escape, is_open }
 import ./roof { Point, Roof, directions, start }
 import ./route { CheckedRoof }
@@ -36,6 +36,18 @@ pub fn Climb.step(edit self, to: Point) -> Bool {
   if @is_over() or not @roof().allows_step(@tip(), to) { return false }
   @line.push(to)
   true
+}
+
+// Takes each step of a way that begins at the pen, unless the line escapes before its end.
+pub fn Climb.walk(edit self, way: [Point]) {
+  proved require @roof().is_line(@tip(), way)
+  claim @is_over() or @tip() == way[way.size - 1]
+
+  for i in 1..way.size {
+    invariant @is_over() or @tip() == way[i - 1]
+
+    _ = @step(way[i])
+  }
 }
 
 pub fn Climb.cut_to(edit self, points: Int) {
@@ -100,16 +112,11 @@ pub fn Climb.slide_toward(edit self, target: Point) {
 
 // Sliding can't get round an inside corner, since the first steps lead away from the target.
 pub fn Climb.go_round_to(edit self, target: Point) {
-  claim @is_over() or @tip().steps_to(target) <= 4 or @roof().is_far(@tip(), target)
-  claim if @roof().is_far(old @tip(), target) { @line == old @line }
+  claim @is_over() or @tip().steps_to(target) <= 4 or has_no_short_way(@roof(), @tip(), target)
+  claim if has_no_short_way(@roof(), old @tip(), target) { @line == old @line }
 
   way = detour.find(@roof(), @tip(), target) else return
-  for i in 1..way.size {
-    invariant @is_over() or @tip() == way[i - 1]
-
-    _ = @step(way[i])
-  }
-
+  @walk(way)
   @slide_toward(target)
 }
 

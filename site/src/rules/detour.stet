@@ -8,14 +8,26 @@ const near_enough = 4
 // A longer way round is a part of the maze, which the player has to find.
 const most_steps = 20
 
+// Whether a line of allowed steps ends within 4 of the target.
+spec fn ends_near(roof: Roof, from: Point, target: Point, line: [Point]) -> Bool {
+  roof.is_line(from, line) and line[line.size - 1].steps_to(target) <= 4
+}
+
+// Whether it would take more than 20 allowed steps to come within 4 of the target.
+pub spec fn has_no_short_way(roof: Roof, from: Point, target: Point) -> Bool {
+  every line: AnyLine {
+    if ends_near(roof, from, target, line.points) { line.points.size - 1 > 20 }
+  }
+}
+
 // The way begins with `from`, which is all of it if that's near enough already.
 pub fn find(roof: Roof, from: Point, target: Point) -> List<Point>? {
   claim if result is some(way) {
-    roof.leads_near(from, target, way) and way.size - 1 <= 20 and every other: AnyLine {
-      if roof.leads_near(from, target, other.points) { way.size <= other.points.size }
+    ends_near(roof, from, target, way) and way.size - 1 <= 20 and every other: AnyLine {
+      if ends_near(roof, from, target, other.points) { way.size <= other.points.size }
     }
   } else {
-    roof.is_far(from, target)
+    has_no_short_way(roof, from, target)
   }
 
   if from.steps_to(target) > near_enough + most_steps { return none }
@@ -31,7 +43,7 @@ pub fn find(roof: Roof, from: Point, target: Point) -> List<Point>? {
     // No shorter way has been missed, so the first that's near enough is the shortest.
     invariant has_all_within(roof, from, steps, reached)
     invariant every line: AnyLine {
-      if roof.leads_near(from, target, line.points) { line.points.size > steps }
+      if ends_near(roof, from, target, line.points) { line.points.size > steps }
     }
 
     if ways.first_where(way => end_of(way).steps_to(target) <= near_enough) is some(way) {

@@ -1,14 +1,14 @@
 import ./inventing
 import ./link
 import ./plan { Plan }
-import ./roof { summit }
+import ./roof { Roof, summit }
 import ./route { CheckedRoof }
 import ./samples { at, built, bump, chained, checked }
 
 // A climb whose pen has gone to exactly this point, by the middle of the safe region.
 fn climb_to(roof: CheckedRoof, target: Point) -> Climb {
   var climb = Climb(roof)
-  for point in way(roof.roof, climb.tip(), :lock(target)) { climb.draw_toward(point) }
+  for point in sure_way(roof.roof, climb.tip(), :lock(target)) { climb.draw_toward(point) }
   climb.slide_toward(target)
   climb
 }
@@ -78,7 +78,7 @@ test "a hint brings the lock that the fewest steps would open nearer" (
   expect hint.first() == climb.tip() and hint.size <= 161
   if steps.min() is some(fewest) {
     lock = shut[steps.find(fewest) else panic("the least is missing")]
-    expect way(roof, climb.tip(), :lock(lock), manner: :shortest).size == fewest + 1
+    expect sure_way(roof, climb.tip(), :lock(lock), manner: :shortest).size == fewest + 1
     expect steps_to_open(roof, hint[hint.size - 1], lock) < fewest
   }
 }
@@ -99,6 +99,6 @@ test "where the gentle way starts by leading further off, the owl shows the shor
   (roof, pen, lock) = (built(plan), at(83, 65), at(387, 401))
   climb = climb_to(checked(Plan { ..plan, locks: [lock] }), pen)
   expect climb.tip() == pen and steps_to_open(roof, pen, lock) == 397
-  expect steps_to_open(roof, way(roof, pen, :lock(lock))[160], lock) == 421
+  expect steps_to_open(roof, sure_way(roof, pen, :lock(lock))[160], lock) == 421
   expect steps_to_open(roof, hint_for(climb)[160], lock) == 397 - 160
 }

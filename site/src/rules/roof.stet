@@ -87,6 +87,11 @@ pub fn Roof.allows_step(self, from: Point, to: Point) -> Bool {
   from.steps_to(to) == 1 and @is_safe(from) and @is_safe(to)
 }
 
+// Whether a line begins at a point, and takes only steps that the rope allows.
+pub spec fn Roof.is_line(self, from: Point, line: [Point]) -> Bool {
+  line.first() == from and every i in 1..line.size { @allows_step(line[i - 1], line[i]) }
+}
+
 // Where a line is heading.
 pub type Goal = balloon | lock(Point)
 
@@ -97,11 +102,8 @@ pub fn Goal.is_met_at(self, point: Point) -> Bool {
   }
 }
 
-// Whether a line leads from a point to the goal, by steps that the rope allows.
 pub spec fn Roof.is_route(self, from: Point, goal: Goal, line: [Point]) -> Bool {
-  line.first() == from
-    and goal.is_met_at(line[line.size - 1])
-    and every i in 1..line.size { @allows_step(line[i - 1], line[i]) }
+  @is_line(from, line) and goal.is_met_at(line[line.size - 1])
 }
 
 // A line of any length. A List has a limit, so a proof couldn't always make one a step longer.
@@ -109,21 +111,6 @@ pub spec data AnyLine { points: [Point] }
 
 pub spec fn Roof.is_cut_off(self, from: Point, goal: Goal) -> Bool {
   every line: AnyLine { not @is_route(from, goal, line.points) }
-}
-
-pub spec fn Roof.is_line(self, from: Point, line: [Point]) -> Bool {
-  line.first() == from and every i in 1..line.size { @allows_step(line[i - 1], line[i]) }
-}
-
-pub spec fn Roof.leads_near(self, from: Point, target: Point, line: [Point]) -> Bool {
-  @is_line(from, line) and line[line.size - 1].steps_to(target) <= 4
-}
-
-// Whether it would take more than 20 allowed steps to come within 4 of the target.
-pub spec fn Roof.is_far(self, from: Point, target: Point) -> Bool {
-  every line: AnyLine {
-    if @leads_near(from, target, line.points) { line.points.size - 1 > 20 }
-  }
 }
 
 // The gap as a share of the slack, which is from -1 to 1 at a safe point. This and `is_taut` are

@@ -5,11 +5,6 @@ import ./plan { Plan }
 import ./roof { AnyLine, Goal, Point, Roof, start, summit }
 import ./search
 
-// Whether a line begins at the start and takes only steps that the rope allows.
-fn is_legal(roof: Roof, line: [Point]) -> Bool {
-  line.first() == start and every i in 1..line.size { roof.allows_step(line[i - 1], line[i]) }
-}
-
 // Only a CheckedRoof can be climbed, and only `check` makes one. It keeps its plan, so that the
 // pictures can be drawn from the same value that's climbed.
 pub type CheckedRoof {
@@ -51,7 +46,7 @@ pub fn check(plan: Plan) -> Verdict {
   roof = plan.build() else return :refused(:no_way_over)
   var route: List<Point> = [start]
   for i, lock in plan.locks {
-    invariant is_legal(roof, route) and are_all_open(plan.locks[..i], route)
+    invariant roof.is_line(start, route) and are_all_open(plan.locks[..i], route)
 
     proof open_is_in_reach(roof, route, lock)
     if is_open(lock, route) or lead_on(roof, edit route, :lock(lock)) { continue }
@@ -71,8 +66,8 @@ pub fn check(plan: Plan) -> Verdict {
 // Extends the route to the goal, and returns false if there's no way there. Every step can be
 // retraced, so it makes no difference where the route has got to.
 fn lead_on(roof: Roof, edit route: List<Point>, goal: Goal) -> Bool {
-  require is_legal(roof, route)
-  claim is_legal(roof, route) and (old route).is_prefix_of(route)
+  proved require roof.is_line(start, route)
+  claim roof.is_line(start, route) and (old route).is_prefix_of(route)
   claim if result { roof.is_route(start, goal, route) } else { roof.is_cut_off(start, goal) }
 
   proof cut_off_all_along(roof, route, goal)
@@ -83,7 +78,7 @@ fn lead_on(roof: Roof, edit route: List<Point>, goal: Goal) -> Bool {
 
 // If the goal can't be reached from the end of a line, it can't be reached from the start either.
 proof fn cut_off_all_along(roof: Roof, line: [Point], goal: Goal) {
-  require is_legal(roof, line)
+  require roof.is_line(start, line)
   claim if roof.is_cut_off(line[line.size - 1], goal) { roof.is_cut_off(start, goal) }
 
   if line.size > 1 and roof.is_cut_off(line[line.size - 1], goal) {
@@ -99,9 +94,11 @@ proof fn cut_off_all_along(roof: Roof, line: [Point], goal: Goal) {
 
 // A line that opens a lock begins with a route to it.
 proof fn open_is_in_reach(roof: Roof, line: [Point], lock: Point) {
-  claim if is_legal(roof, line) and is_open(lock, line) { not roof.is_cut_off(start, :lock(lock)) }
+  claim if roof.is_line(start, line) and is_open(lock, line) {
+    not roof.is_cut_off(start, :lock(lock))
+  }
 
-  if is_legal(roof, line) and line.find_where(point => opens(point, lock)) is some(at) {
+  if roof.is_line(start, line) and line.find_where(point => opens(point, lock)) is some(at) {
     way = AnyLine { points: line[..=at] }
     prove roof.is_route(start, :lock(lock), way.points)
   }

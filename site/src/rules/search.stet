@@ -59,6 +59,12 @@ pub fn way_to(roof: Roof, from: Point, goal: Goal, manner: Manner = :gentle) -> 
   none
 }
 
+// This is for a checked roof's balloon or lock, from a point that a line can reach. Every step can
+// be retraced, so there's always a way from there.
+pub fn sure_way(roof: Roof, from: Point, goal: Goal, manner: Manner = :gentle) -> List<Point> {
+  way_to(roof, from, goal, manner: manner) else panic("the climbers are cut off")
+}
+
 spec fn is_reached(came_from: [Point?], point: Point) -> Bool {
   came_from.get(cell(point)) is some(some(_))
 }
