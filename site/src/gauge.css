@@ -26,19 +26,12 @@ p { margin: 0.2rem 0 0; font-size: 0.92rem; text-align: center; font-variant-num
   .spent { forced-color-adjust: none; border-radius: 3px; background: CanvasText; color: Canvas; outline: 2px solid CanvasText }
 }
 
-/* Where there's little room, each reading takes two lines, whatever it says, so the chart stays put. */
+/* Where there's little room, each reading takes two lines, whatever it says, so the chart stays put.
+   This width leaves out 8rem for the locks' reading, if there is one (see .figures in style.css). */
 @container figures (width < 24rem) {
   p { line-height: 1.2 }
   .muted { display: block }
   .dot { display: none }
   .tugs p { width: 12ch; white-space: normal }
-}
-
-/* With the locks' reading beside them, they need that sooner. */
-@container figures (width < 32rem) {
-  :is(.locks, :has(~ .locks)) p { line-height: 1.2 }
-  .gauge:has(~ .locks) .muted { display: block }
-  .gauge:has(~ .locks) .dot { display: none }
-  .tugs:has(~ .locks) p { width: 12ch; white-space: normal }
   .locks p { width: 9.5ch; white-space: normal }
 }
